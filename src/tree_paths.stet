@@ -1,0 +1,49 @@
+// Paths below the top of the published tree, such as health/2024/flu.csv. The top itself is "".
+import system
+
+// These two limits are Linux's.
+const max_name_bytes = 255
+const max_path_bytes = 4095
+
+pub const path_rule = "a path is names joined by /, with no control character, and no name that's "
+  + "empty, . or .., or too long for Linux"
+
+pub fn is_valid(path: Str) -> Bool {
+  system.raw_name_bytes(path).size <= max_path_bytes
+    and path.bytes.all(byte => byte >= ' ' and byte != 0x7f)
+    and path.split('/').all(name => is_valid_name(name))
+}
+
+fn is_valid_name(name: Str) -> Bool {
+  name is not "" | "." | ".." and system.raw_name_bytes(name).size <= max_name_bytes
+}
+
+pub fn parent(path: Str) -> Str {
+  (folder, name) = path.cut_last('/')
+  if name is none { "" } else { folder }
+}
+
+pub fn file_name(path: Str) -> Str { path.cut_last('/').1 else path }
+
+// The folders that lead to `path`, outermost first, and without the top.
+pub fn folders_above(path: Str) -> List<Str> {
+  var folders = List<Str>()
+  for at, byte in path.bytes {
+    if byte == '/' { folders.push(path[..at]) }
+  }
+
+  folders
+}
+
+pub fn is_below(path: Str, folder: Str) -> Bool {
+  path.starts_with(folder) and path.get(folder.size) == '/'
+}
+
+// What a symbolic link at `link` has to hold to reach `target`. It's relative, so that the tree
+// still works when it's mirrored or mounted elsewhere.
+pub fn link_text(link: Str, target: Str) -> Text {
+  folders = folders_above(link)
+  climbs = folders.count(folder => not is_below(target, folder))
+  common = folders.last_where(folder => is_below(target, folder))
+  "../".repeat(climbs) + if common is some(folder) { target[folder.size + 1..] } else { target }
+}
