@@ -1,0 +1,135 @@
+// The register of every path that was ever published, and of the dataset that each belongs to.
+import json { Json }
+import time { Date }
+import ./tree_paths { folders_above, parent }
+
+// A dataset is one file. Once it's withdrawn, its notice stands at its location, and moves as the
+// file would have.
+pub data Dataset { location: Text, sha256: Text, notice: Text? = none }
+
+// `dataset` is a position in the register's `datasets`.
+pub data Publication { dataset: Size, since: Date }
+
+pub type Register {
+  pub readonly datasets: List<Dataset> = [],
+  pub readonly paths: Map<Text, Publication> = Map(),
+
+  // Every folder that ever held a published path, with the full paths of what was directly in it.
+  // It's an index of `paths`, and isn't saved.
+  pub readonly folders: Map<Text, List<Text>> = Map(),
+}
+  // Every path belongs to a dataset.
+  claim every _, publication in @paths { publication.dataset < @datasets.size }
+  // A dataset is always at one of its own paths, so never at one that another has had.
+  claim every id, dataset in @datasets { @paths.get(dataset.location)?.dataset == id }
+  // No path is ever forgotten, or given to another dataset.
+  claim every method {
+    every path, publication in old @paths { @paths.get(path) == publication }
+  }
+
+Register is Json {
+  is_saved = true
+  skip folders
+}
+
+// Why a path can't be given to a dataset.
+pub type Clash =
+  | invalid(path: Text)
+  | taken(path: Text)
+  | was_folder(path: Text)
+  | below_dataset(path: Text, dataset_path: Text)
+
+pub Clash is Shown {
+  fn text(self) -> Text {
+    match self {
+      :invalid(path) => "{path} can't be published: {tree_paths.path_rule}"
+      :taken(path) => "{path} was published for another dataset"
+      :was_folder(path) => "{path} was published as a folder, so it can't be a file"
+      :below_dataset(path, above) => "{path} can't be used, since {above} was published as a file"
+    }
+  }
+}
+
+pub fn Register.new() -> Register { Register {} }
+
+// The dataset that `path` was published for.
+pub fn Register.dataset_at(self, path: Str) -> read Dataset? {
+  @datasets[(try @paths.get(path)).dataset]
+}
+
+// Every published path that's `path` or is below it, leaving out folders.
+pub fn Register.paths_within(self, path: Str) -> List<Text> {
+  var found = List<Text>(), waiting: List<Text> = [path]
+  while waiting.pop() is some(next) {
+    if @folders.get(next) is some(children) {
+      waiting.extend(children)
+    } else if @paths.has(next) {
+      found.push(next)
+    }
+  }
+
+  found.sorted()
+}
+
+// Adds a dataset, at a path that has never been published.
+pub fn Register.publish(edit self, path: Str, sha256: Str, today: Date) {
+  claim if (old @paths).has(path) { fails }
+  claim if succeeds {
+    @datasets == old @datasets + [Dataset { location: path, sha256 }]
+  }
+
+  claim if fails { identical(self, old self) }
+
+  if @paths.has(path) { fail Clash.taken(path) }
+  add_to_folders(edit @folders, @paths, path)
+  @paths[path] = Publication { dataset: @datasets.size, since: today }
+  @datasets.push(Dataset { location: path, sha256 })
+}
+
+// Moves a dataset to a new path, or back to one of its own.
+pub fn Register.relocate(edit self, id: Size, path: Str, today: Date) {
+  require id < @datasets.size
+  claim if (old @paths).get(path) is some(earlier) { succeeds == (earlier.dataset == id) }
+  claim if succeeds {
+    @datasets[id] == Dataset { ..(old @datasets)[id], location: path }
+  }
+
+  claim if fails { identical(self, old self) }
+
+  if @paths.get(path) is some(earlier) {
+    if earlier.dataset != id { fail Clash.taken(path) }
+  } else {
+    add_to_folders(edit @folders, @paths, path)
+    @paths[path] = Publication { dataset: id, since: today }
+  }
+
+  @datasets[id].location = path
+}
+
+// Indexes a new path. It fails, and changes nothing, if a file there couldn't stand beside the
+// paths that are already published.
+fn add_to_folders(edit folders: Map<Text, List<Text>>, paths: Map<Text, Publication>, path: Str) {
+  if not tree_paths.is_valid(path) { fail Clash.invalid(path) }
+  if folders.has(path) { fail Clash.was_folder(path) }
+  if folders_above(path).first_where(folder => paths.has(folder)) is some(above) {
+    fail Clash.below_dataset(path, above)
+  }
+
+  var child = path
+  while not child.is_empty() {
+    folder = parent(child)
+    is_listed = folders.has(folder)
+    folders.get_or_insert(folder, []).push(child)
+    if is_listed { break }
+    child = folder
+  }
+}
+
+pub fn Register.encode(self) -> Text { json.encode(self) + "\n" }
+
+// Fails on a register that breaks any of the rules above, as one that was edited by hand may.
+pub fn decode(saved: [u8]) -> Register {
+  var register = json.decode_saved<Register>(saved)
+  for path, _ in register.paths { add_to_folders(edit register.folders, register.paths, path) }
+  register
+}
