@@ -26,6 +26,12 @@ pub type Register {
   claim every method {
     every path, publication in old @paths { @paths.get(path) == publication }
   }
+  // A withdrawal is final.
+  claim every method {
+    every id, dataset in old @datasets {
+      if dataset.notice is not none { @datasets.get(id)?.notice == dataset.notice }
+    }
+  }
 
 Register is Json {
   is_saved = true
@@ -55,6 +61,12 @@ pub fn Register.new() -> Register { Register {} }
 // The dataset that `path` was published for.
 pub fn Register.dataset_at(self, path: Str) -> read Dataset? {
   @datasets[(try @paths.get(path)).dataset]
+}
+
+pub fn Register.location_of(self, path: Str) -> Str {
+  require @paths.has(path)
+
+  @datasets[@paths[path].dataset].location
 }
 
 // Every published path that's `path` or is below it, leaving out folders.
@@ -104,6 +116,14 @@ pub fn Register.relocate(edit self, id: Size, path: Str, today: Date) {
   }
 
   @datasets[id].location = path
+}
+
+// A dataset that's already withdrawn keeps its first notice.
+pub fn Register.withdraw(edit self, id: Size, notice: Str) {
+  require id < @datasets.size
+  claim @datasets[id].notice is not none
+
+  if @datasets[id].notice is none { @datasets[id].notice = notice }
 }
 
 // Indexes a new path. It fails, and changes nothing, if a file there couldn't stand beside the

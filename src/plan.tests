@@ -1,0 +1,52 @@
+import ./samples { after, published }
+
+fn locations_after(plan_text: Str) -> List<Text> {
+  after(published(["a/x", "a/s/y", "b/z"]), plan_text).datasets.map(dataset => dataset.location)
+}
+
+fn refusal(plan_text: Str) -> Text {
+  _ = locations_after(plan_text) catch Refused(e) { return "{e.line_number}: {e.reason}" }
+  "accepted"
+}
+
+test "a plan has quotes, comments and blank lines, and may come from a Windows editor" {
+  expect parse("\u{feff}# 2027\r\n\r\nmove 'a b' c#1  # why\r\nwithdraw d \"it's wrong\"") == [
+    Step { line_number: 3, path: "a b", action: :move("c#1") },
+    Step { line_number: 4, path: "d", action: :withdraw("it's wrong") },
+  ]
+}
+
+test "a line that isn't a step is refused" {
+  expect refusal(each("copy a c", "move a", "move a c d", "withdraw a", "withdraw a ' '"))
+    .starts_with("1: expected move")
+  expect refusal("\nmove 'a c") == "2: a quote is left open"
+  expect refusal(each("move a/x c/", "move a ../c", "move '' c")).starts_with("1: can't use")
+}
+
+test "files and folders move, merge and split" {
+  expect locations_after("move a/x c/w") == ["c/w", "a/s/y", "b/z"]
+  expect locations_after("move a b") == ["b/x", "b/s/y", "b/z"]
+  expect locations_after("move a/s c\nmove a d") == ["d/x", "c/y", "b/z"]
+  expect locations_after("move a a/old") == ["a/old/x", "a/old/s/y", "b/z"]
+}
+
+test "a place that a dataset only passes through isn't published" {
+  expect after(published(["a/x"]), "move a b\nmove b c").paths.keys() == ["a/x", "c/x"]
+}
+
+test "a step can't take another dataset's path, or start from a retired one" {
+  expect refusal("move a/x c\nmove b/z a/x") == "2: a/x was published for another dataset"
+  expect refusal("move a/x c\nmove b/z c") == "2: c was published for another dataset"
+  expect refusal("move a/x b") == "1: b was published as a folder, so it can't be a file"
+  expect refusal("move b c\nmove b d") == "2: b is retired: b/z is now at c/z"
+  expect refusal("move c d") == "1: c isn't published"
+}
+
+test "a withdrawal gives a notice to each dataset that has none, and notices move" {
+  now = after(published(["a/x", "a/y"]), "withdraw a/x first\nwithdraw a second\nmove a b")
+  expect now.datasets.map(dataset => dataset.location) == ["b/x", "b/y"]
+  expect now.datasets[0].notice
+    == "This dataset has been withdrawn.\n\nDataset: a/x\nWithdrawn: 2027-01-07\nReason: first\n"
+  expect now.datasets[1].notice is some(notice) and notice.ends_with("second\n")
+  expect refusal("withdraw a why\nwithdraw a/x again") == "2: a/x is already withdrawn"
+}
