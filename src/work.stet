@@ -1,0 +1,172 @@
+// Works out how to bring the tree from how it is to how the register says that it should be.
+//
+// The work is done in two rounds, so that no published path stops working on the way:
+//
+// 1. Files, notices and folders arrive at their new places. A file arrives as a hard link, so it's
+//    still at its old place too. A new folder arrives whole, with every path that was ever
+//    published in it, so it can take the place of a link.
+// 2. Links take the place of what's now spare. Each points to something that arrived earlier.
+//
+// Within a round the order doesn't matter, and a later run can pick up from any point.
+import ./layout
+import ./register { Register }
+import ./tree_paths { folders_above, is_below, parent }
+
+pub data FileId { device: Int, inode: Int }
+
+// `notice` is a file that holds the notice of the dataset whose path it's at.
+pub type Found = folder | file(FileId) | notice | link(text: Text) | special
+
+// What's on the disk. `archived` has the datasets that this change withdraws and has put away.
+pub data Survey { tree: Map<Text, Found>, archived: Map<Size, FileId> = Map() }
+
+// `is_resumed` means that an earlier run began this change, and may have done any part of it.
+pub data Change { was: Register, now: Register, is_resumed: Bool = false }
+
+// `like` is the folder whose permissions a new one takes.
+pub type Part = folder(like: Text) | file(from: Text) | notice(text: Text)
+
+pub data Work {
+  to_archive: List<Text> = [],     // the files of withdrawn datasets
+  arrivals: List<Text> = [],       // the paths that the first round fills
+  parts: Map<Text, Part> = Map(),  // those and all that's in them, with each folder first
+  links: Map<Text, Text> = Map(),  // the second round's paths and their targets
+}
+
+pub type Obstacle = missing(path: Text) | in_the_way(path: Text)
+pub data Blocked { obstacles: List<Obstacle> }
+
+pub Obstacle is Shown {
+  fn text(self) -> Text {
+    match self {
+      :missing(path) => "the dataset at {path} is missing. Put it back, or withdraw it"
+      :in_the_way(path) => "{path} is in the way, and isn't what was published there"
+    }
+  }
+}
+
+// Where a dataset's own file is in the tree.
+data Original { path: Text, file: FileId }
+
+data Planner { change: read Change, survey: read Survey, originals: List<Original?> }
+
+pub fn of(change: Change, survey: Survey) -> Work {
+  originals = List.filled_by(change.now.datasets.size, id => find_original(change, survey, id))
+  planner = Planner { change, survey, originals }
+
+  var missing = List<Obstacle>(), work = Work {}
+  for id, dataset in change.now.datasets {
+    if dataset.notice is none and originals[id] is none {
+      missing.push(:missing(change.first_location(id)))
+    }
+
+    if change.withdraws(id) and not survey.archived.has(id) and originals[id] is some(original) {
+      work.to_archive.push(original.path)
+    }
+  }
+
+  if not missing.is_empty() { fail Blocked { obstacles: missing } }
+
+  for path, entry in layout.of(change.now) {
+    if planner.is_in_place(path, entry) { continue }
+    if entry is :link(target) {
+      work.links[path] = target
+    } else if survey.is_folder(parent(path)) {
+      planner.add_arrival(edit work, path)
+    }
+  }
+
+  obstacles = planner.in_the_way(work)
+  if not obstacles.is_empty() { fail Blocked { obstacles } }
+  work
+}
+
+pub fn Change.withdraws(self, id: Size) -> Bool {
+  @now.datasets[id].notice is not none and @was.datasets.get(id)?.notice is none
+}
+
+// Where the dataset was when the change began.
+pub fn Change.first_location(self, id: Size) -> Str {
+  if id < @was.datasets.size { @was.datasets[id].location } else { @now.datasets[id].location }
+}
+
+pub fn Survey.is_folder(self, path: Str) -> Bool { path.is_empty() or @tree.get(path) == :folder }
+
+fn Survey.file_at(self, path: Str) -> Original? {
+  if @tree.get(path) is some(:file(file)) { Original { path, file } } else { none }
+}
+
+// A file at the new location is only trusted if an earlier run may have put it there.
+fn find_original(change: Change, survey: Survey, id: Size) -> Original? {
+  dataset = change.now.datasets[id]
+  first = survey.file_at(change.first_location(id))
+  if dataset.notice is not none {
+    return if change.withdraws(id) { first } else { none }
+  }
+
+  if first is none and change.is_resumed { survey.file_at(dataset.location) } else { first }
+}
+
+fn Planner.is_in_place(self, path: Str, entry: layout.Entry) -> Bool {
+  found = @survey.tree.get(path) else return false
+  match entry {
+    :folder => found == :folder
+    :link(target) => found == :link(tree_paths.link_text(path, target))
+    :dataset => {
+      id = @change.now.paths[path].dataset
+      if @change.now.datasets[id].notice is not none { return found == :notice }
+      found is :file(file) and @originals[id]?.file == file
+    }
+  }
+}
+
+fn Planner.add_arrival(self, edit work: Work, arrival: Str) {
+  work.arrivals.push(arrival)
+  for path in @change.now.paths_within(arrival) {
+    id = @change.now.paths[path].dataset
+    for folder in folders_above(path) {
+      if is_below(arrival, folder) or work.parts.has(folder) { continue }
+      came_from = layout.counterpart(folder, path, @change.first_location(id))
+      like = if came_from is some(old_folder) and @survey.is_folder(old_folder) {
+        old_folder
+      } else {
+        parent(arrival)
+      }
+
+      work.parts[folder] = :folder(like)
+    }
+
+    work.parts[path] = if @change.now.datasets[id].notice is some(text) {
+      :notice(text)
+    } else {
+      :file(@originals[id]?.path else panic("a missing dataset blocks the work"))
+    }
+  }
+}
+
+// Whatever the work would displace, and that would be a loss.
+fn Planner.in_the_way(self, work: Work) -> List<Obstacle> {
+  displaced = work.displaced()
+  @survey.tree.filter_map((path, found) => {
+    is_lost = not @is_spare(path, found) and is_within_any(path, displaced)
+    if is_lost { Obstacle.in_the_way(path) } else { none }
+  })
+}
+
+fn Planner.is_spare(self, path: Str, found: Found) -> Bool {
+  match found {
+    :folder | :notice => true  // What's in a folder is judged by itself.
+    :special => false
+    :link(_) => @change.was.paths.has(path) or @change.was.folders.has(path)
+    :file(file) => {
+      id = @change.now.paths.get(path)?.dataset else return false
+      (@survey.archived.get(id) else @originals[id]?.file) == file
+    }
+  }
+}
+
+fn Work.displaced(self) -> Set<Text> { Set.of(@arrivals + @links.keys()) }
+
+fn is_within_any(path: Str, tops: Set<Text>) -> Bool {
+  tops.has(path) or folders_above(path).any(folder => tops.has(folder))
+}

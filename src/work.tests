@@ -1,0 +1,63 @@
+import ./samples { after, published }
+
+fn file(inode: Int) -> Found { :file(FileId { device: 1, inode }) }
+
+// A tree with the datasets a/x and a/y, and with `extras` added or put in their place.
+fn survey_with(extras: [(Text, Found)]) -> Survey {
+  var tree = Map<Text, Found>()
+  (tree["a"], tree["a/x"], tree["a/y"]) = (:folder, file(1), file(2))
+  for (path, found) in extras { tree[path] = found }
+  Survey { tree }
+}
+
+fn change_by(plan_text: Str, is_resumed: Bool = false) -> Change {
+  was = published(["a/x", "a/y"])
+  Change { was, now: after(was, plan_text), is_resumed }
+}
+
+fn obstacles(plan_text: Str, extras: [(Text, Found)]) -> List<Obstacle> {
+  _ = of(change_by(plan_text), survey_with(extras)) catch Blocked(e) { return e.obstacles }
+  []
+}
+
+test "a tree that's as it should be needs no work" {
+  expect of(change_by(""), survey_with([("draft", file(9))])) == Work {}
+}
+
+test "a folder arrives whole, with its permissions, and then one link replaces the old one" {
+  work = of(change_by("move a b/c"), survey_with([]))
+  expect work.arrivals == ["b"]
+  expect work.parts.keys() == ["b", "b/c", "b/c/x", "b/c/y"]
+  expect work.parts.values() == [:folder(""), :folder("a"), :file("a/x"), :file("a/y")]
+  expect work.links.keys() == ["a"] and work.links["a"] == "b/c"
+}
+
+test "a withdrawn file is archived once, and its notice takes its place" {
+  var survey = survey_with([])
+  work = of(change_by("withdraw a/x why"), survey)
+  expect work.to_archive == ["a/x"] and work.arrivals == ["a/x"]
+  expect work.parts["a/x"] is :notice(_)
+
+  survey.archived[0] = FileId { device: 1, inode: 1 }
+  expect of(change_by("withdraw a/x why", is_resumed: true), survey).to_archive.is_empty()
+}
+
+test "what isn't the program's own blocks the work, if it would be displaced" {
+  stranger = each(file(9), :link("elsewhere"), :special)
+  expect obstacles("move a b", [("a/draft", stranger)]) == [:in_the_way("a/draft")]
+  expect obstacles("move a b", [("b", stranger)]) == [:in_the_way("b")]
+  expect obstacles("move a/x b", [("b", stranger)]) == [:in_the_way("b")]
+  expect obstacles("move a/x b", [("a/draft", stranger)]).is_empty()
+}
+
+test "a missing dataset can only be withdrawn" {
+  expect obstacles("move a/x b", [("a/x", :link("../b")), ("b", file(9))]) == [:missing("a/x")]
+  expect obstacles("withdraw a/x lost", [("a/x", :link("../b"))]).is_empty()
+}
+
+test "a resumed change does only what's left" {
+  change = change_by("move a/x b", is_resumed: true)
+  work = of(change, survey_with([("b", file(1))]))
+  expect work.arrivals.is_empty() and work.links.keys() == ["a/x"]
+  expect of(change, survey_with([("b", file(1)), ("a/x", :link("../b"))])) == Work {}
+}
