@@ -2,18 +2,22 @@ import io
 import system
 import time
 import ./contents
+import ./places
+import ./plan
 import ./site { Refused, refused }
+import ./tree_paths
+import ./work { Change, Work }
 
 pub fn init(path: Path) {
   site.create(path)
-  say("started a register. Put datasets in {site.public}/, and run oldpaths publish")
+  say("started a register. Put datasets in {places.public}/, and run oldpaths publish")
 }
 
 // Registers every file in the tree that isn't a dataset yet.
 pub fn publish(path: Path) {
   opened = site.open_to_edit(path)
   was = opened.register()
-  tree = opened.top.subfolder(site.public)
+  tree = opened.top.subfolder(places.public)
   today = time.date(Clock.now())
   var now = copy was, clashes = List<Text>()
   for entry in tree.walk(enter: _ => true) {
@@ -23,11 +27,36 @@ pub fn publish(path: Path) {
   }
 
   if not clashes.is_empty() { fail Refused { reasons: clashes } }
-  opened.top.save(site.register_file, now.encode())
 
-  added = now.datasets[was.datasets.size..]
-  for dataset in added { say("publish {dataset.location}") }
+  // A power cut mustn't lose a file once it's registered.
+  added = now.datasets[was.datasets.size..].map(dataset => dataset.location)
+  tree.sync_all(added + tree_paths.holding_folders(added))
+
+  done = opened.commit(Change { was, now })
+  for location in added { say("publish {location}") }
+  show(done)
   say("published {added.size.with_noun("dataset", "datasets")}")
+}
+
+pub fn apply(path: Path, plan_file: Path, is_dry_run: Bool) {
+  plan_text = system.decode_file_name(io.read(plan_file))
+  opened = if is_dry_run { site.open_to_read(path) } else { site.open_to_edit(path) }
+  was = opened.register()
+  now = plan.apply(was, plan.parse(plan_text), time.date(Clock.now())) catch e {
+    fail refused("{e}")
+  }
+
+  change = Change { was, now }
+  show(if is_dry_run { opened.preview(change) } else { opened.commit(change) })
+  ids = List.filled_by(change.now.datasets.size, id => id)
+  moved = ids.count(id => change.first_location(id) != change.now.datasets[id].location)
+  counts = "{moved} moved, {ids.count(id => change.withdraws(id))} withdrawn"
+  say(if is_dry_run { "dry run: {counts}" } else { "applied: {counts}" })
+}
+
+fn show(work: Work) {
+  for path in work.to_archive { say("archive {path}") }
+  for path, target in work.links { say("link {path} -> {target}") }
 }
 
 // The columns are for other programs to read, so names are written as the bytes that they are.

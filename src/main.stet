@@ -8,21 +8,28 @@ import ./site
 
 // Reorganizes the data tree in SITE/public, and keeps every path that was ever published working.
 type Command =
-  | init(site: cli.File)           // start a register
-  | publish(site: cli.File)        // register the new files in the tree
+  | init(site: cli.File)  // start a register
+  | publish(site: cli.File)  // register the new files in the tree
+  | apply(site: cli.File, plan: cli.File, Applying)  // carry out a plan of moves and withdrawals
   | list(site: cli.File, Listing)  // show every path ever published, and where it leads
+
+data Applying {
+  dry_run: Bool,  // show what would be done, and change nothing
+}
 
 data Listing {
   within: Text = "",  // only this file or folder
 }
 
 Command is cli.Cli
+Applying is cli.Cli { dry_run as "-n --dry-run" }
 Listing is cli.Cli { within as "PATH" }
 
 fn run(command: Command) {
   match command {
     :init(folder) => commands.init(folder.path())
     :publish(folder) => commands.publish(folder.path())
+    :apply(folder, plan, options) => commands.apply(folder.path(), plan.path(), options.dry_run)
     :list(folder, listing) => commands.list(folder.path(), listing.within)
   }
 }

@@ -1,6 +1,6 @@
 // These tests run the real main on a simulated machine.
 import server/scenarios { CommandResult, read_file, remove_file, run_command, write_file }
-import ./scenes { publish, refusal, succeed }
+import ./scenes { apply, by_hand, listing, publish, refusal, succeed, try_plan, visit }
 
 fn with_site(paths: [Str], scene: fn()) {
   scenarios.run(main, autostart: false, () => {
@@ -50,5 +50,74 @@ test "a wrong command line and a missing site have their own exit codes" with sc
     expect run_command("publish").exit_code == 2
     expect run_command("list elsewhere")
       == CommandResult { exit_code: 3, stderr: "oldpaths: elsewhere: no such file or folder\n" }
+  })
+}
+
+test "one link for a folder that moves, more as it scatters, and one when it reunites"
+    with scenarios {
+  with_site(["a/x", "a/s/y"], () => {
+    expect apply("move a b") == "link a -> b\napplied: 2 moved, 0 withdrawn\n"
+    expect listing() == ["a -> b", "b/s/y", "b/x"]
+
+    _ = apply("move b c/d")
+    expect listing() == ["a -> c/d", "b -> c/d", "c/d/s/y", "c/d/x"]
+
+    _ = apply("move c/d/x x")
+    expect listing() == [
+      "a/s -> ../c/d/s", "a/x -> ../x", "b/s -> ../c/d/s", "b/x -> ../x", "c/d/s/y",
+      "c/d/x -> ../../x", "x",
+    ]
+    expect visit("a/s/y") == "a/s/y" and visit("b/x") == "a/x"
+
+    _ = apply("move x a/x\nmove c/d/s a/s")
+    expect listing() == ["a/s/y", "a/x", "b -> a", "c/d -> ../a", "x -> a/x"]
+    expect listing("oldpaths") == ["register.json"]
+  })
+}
+
+test "every path of a withdrawn dataset reaches its notice, and its file is put away"
+    with scenarios {
+  with_site(["a/x", "a/y"], () => {
+    _ = apply("move a b")
+    expect apply("withdraw b/x 'It named people.'")
+      == "archive b/x\napplied: 0 moved, 1 withdrawn\n"
+    expect listing() == ["a -> b", "b/x", "b/y"]
+    expect read_file("site/oldpaths/withdrawn/b/x") == "a/x"
+
+    _ = apply("move b c")
+    expect visit(each("a/x", "b/x", "c/x")) is some(text) and text.ends_with("It named people.\n")
+    expect succeed("list site a/x") == "a/x\t2027-03-01\twithdrawn\tc/x\n"
+    expect listing("oldpaths") == ["register.json", "withdrawn/b/x"]
+  })
+}
+
+test "a retired path is refused to a plan and to a new file, though its folder is free"
+    with scenarios {
+  with_site(["a/x", "y"], () => {
+    _ = apply("move a b")
+    expect try_plan("move y a/x")
+      == refusal("line 1 of the plan: a/x was published for another dataset")
+
+    _ = apply("move y a/y")
+    expect listing() == ["a/x -> ../b/x", "a/y", "b/x", "y -> a/y"]
+
+    by_hand(tree => tree.remove("y"))
+    write_file("site/public/y", "unrelated")
+    expect run_command("publish site") == refusal("y was published for another dataset")
+  })
+}
+
+test "a dry run and a refused plan change nothing" with scenarios {
+  with_site(["a/x", "b/y"], () => {
+    write_file("site/public/b/draft", "")
+    register = read_file("site/oldpaths/register.json")
+    expect try_plan("move a c\nmove b d")
+      == refusal("b/draft is in the way, and isn't what was published there")
+    expect try_plan("move a c\nmove e f") == refusal("line 2 of the plan: e isn't published")
+    write_file("plan", "move a c")
+    expect succeed("apply site plan --dry-run") == "link a -> c\ndry run: 1 moved, 0 withdrawn\n"
+
+    expect listing() == ["a/x", "b/draft", "b/y"] and listing("oldpaths") == ["register.json"]
+    expect read_file("site/oldpaths/register.json") == register
   })
 }

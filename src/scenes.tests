@@ -1,4 +1,7 @@
 // Helpers for the tests that run commands on a simulated machine, whose site is the folder "site".
+import file_details
+import io
+import system
 import server/scenarios { CommandResult, main_host, run_command, write_file }
 
 // Runs a command that has to succeed, and returns what it printed.
@@ -16,4 +19,38 @@ pub fn publish(paths: [Str]) {
 
 pub fn refusal(message: Str) -> CommandResult {
   CommandResult { exit_code: 1, stderr: "oldpaths: {message}\n" }
+}
+
+pub fn try_plan(plan_text: Str) -> CommandResult {
+  write_file("plan", plan_text)
+  run_command("apply site plan")
+}
+
+pub fn apply(plan_text: Str) -> Text {
+  write_file("plan", plan_text)
+  succeed("apply site plan")
+}
+
+// What a visitor to the site gets, as the system follows the links.
+pub fn visit(path: Str) -> Text? {
+  main_host().run_function(() => {
+    file = system.any_path("site/public/{path}")
+    if io.stat(file) is none { none } else { io.read_text(file) }
+  })
+}
+
+// The files and links below a folder of the site.
+pub fn listing(folder: Str = "public") -> List<Text> {
+  main_host().run_function(() => {
+    tree = io.Folder.open_to_read("site").subfolder(folder)
+    tree.walk(enter: _ => true).filter(entry => entry.stat.kind != :folder).map(entry => {
+      if entry.stat.kind != :link { return entry.name }
+      "{entry.name} -> {file_details.link_target_in(tree, entry.name).utf8_lossy()}"
+    })
+  })
+}
+
+// Changes the tree behind the program's back.
+pub fn by_hand(change: fn(io.Folder) fails io.Error) {
+  main_host().run_function(() => change(io.Folder.open_to_edit("site/public")))
 }

@@ -23,8 +23,6 @@ pub fn parent(path: Str) -> Str {
   if name is none { "" } else { folder }
 }
 
-pub fn file_name(path: Str) -> Str { path.cut_last('/').1 else path }
-
 // The folders that lead to `path`, outermost first, and without the top.
 pub fn folders_above(path: Str) -> List<Str> {
   var folders = List<Str>()
@@ -33,6 +31,16 @@ pub fn folders_above(path: Str) -> List<Str> {
   }
 
   folders
+}
+
+// The top, and every folder that leads to one of `paths`.
+pub fn holding_folders(paths: [Text]) -> List<Text> {
+  var folders = Set<Text>.of([""])
+  for path in paths {
+    for folder in folders_above(path) { folders.add(folder) }
+  }
+
+  folders.keys()
 }
 
 pub fn is_below(path: Str, folder: Str) -> Bool {

@@ -6,7 +6,7 @@ test "a valid path can't leave the tree, and has only one spelling" {
 }
 
 expect parent("a/b/c") == "a/b" and parent("a") == ""
-expect file_name("a/b/c") == "c" and file_name("a") == "a"
+expect holding_folders(["a/b/c", "a/d", "e"]) == ["", "a", "a/b"]
 expect folders_above("a/b/c") == ["a", "a/b"] and folders_above("a").is_empty()
 expect is_below("a/b", "a") and not is_below("ab/c", "a") and not is_below("a", "a")
 

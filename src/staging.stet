@@ -1,0 +1,102 @@
+// Carries out the work on the disk. All that's new is first built outside the tree, where a failure
+// does no harm. Each piece then goes in by one atomic rename or swap.
+import file_details
+import io
+import ./places
+import ./tree_paths { parent }
+import ./work { Work }
+
+// Each round is staged in a folder of its own, at the paths that it will have.
+pub table Round | destination: Str {
+  archive       | places.withdrawn
+  arrivals      | places.public
+  links         | places.public
+}
+
+fn Round.paths(self, work: Work) -> List<Text> {
+  match self {
+    :archive => work.to_archive
+    :arrivals => work.arrivals
+    :links => work.links.keys()
+  }
+}
+
+fn parents(paths: [Text]) -> Set<Text> { Set.of(paths.map(path => Text(parent(path)))) }
+
+fn join(folder: Str, path: Str) -> Text {
+  if path.is_empty() { folder } else { "{folder}/{path}" }
+}
+
+pub fn prepare(top: io.Folder, work: Work) {
+  for round in Round.all {
+    staged = "{places.staging}/{round.name}"
+    top.make_folders(staged, durable: false)
+    for folder in parents(round.paths(work)) {
+      top.make_folders(join(staged, folder), durable: false)
+    }
+  }
+
+  for path in work.to_archive {
+    stage_file(top, path, "{places.staging}/{Round.archive.name}/{path}")
+  }
+
+  for path, part in work.parts {
+    staged = "{places.staging}/{Round.arrivals.name}/{path}"
+    match part {
+      :folder(like) => stage_folder(top, like, staged)
+      :file(from) => stage_file(top, from, staged)
+      :notice(text) => stage_notice(top, text, staged)
+    }
+  }
+
+  links = top.subfolder("{places.staging}/{Round.links.name}")
+  for path, target in work.links {
+    file_details.make_symlink_below(links, path, tree_paths.link_text(path, target))
+  }
+
+  top.sync_tree(places.staging)
+  top.rename_new(places.staging, places.exchange)
+}
+
+fn stage_file(top: io.Folder, from: Str, staged: Str) {
+  file_details.make_hard_link_in(top, join(places.public, from), staged)
+}
+
+// The web server has to be able to read a new folder, whatever this user's umask and group are.
+fn stage_folder(top: io.Folder, like: Str, staged: Str) {
+  top.make_folders(staged, durable: false)
+  model = top.subfolder(join(places.public, like))
+  folder = top.subfolder(staged)
+  if not file_details.copy_permissions(model, folder) { fail model.error("", :denied) }
+
+  // This brings the set-group-ID bit too. A folder that its owner can't write can't be swapped in.
+  file_details.set_metadata(folder, mode: file_details.metadata_of(model).mode | 0o700)
+}
+
+fn stage_notice(top: io.Folder, text: Str, staged: Str) {
+  file = top.create_new(staged, replacing: none)
+  file.add(text)
+  file_details.set_metadata(file, mode: 0o644)
+}
+
+// Each round is durable before the next one relies on it.
+pub fn put_in_place(top: io.Folder, work: Work) {
+  for folder in parents(work.to_archive) { top.make_folders(join(places.withdrawn, folder)) }
+  for round in Round.all {
+    staged = "{places.exchange}/{round.name}"
+    paths = round.paths(work)
+    for path in paths { put(top, join(staged, path), join(round.destination, path)) }
+    top.sync_all(parents(paths)
+      .keys()
+      .flat_map(folder => [join(round.destination, folder), join(staged, folder)]))
+  }
+}
+
+// It never renames over anything, since someone may have saved a file there since the survey.
+fn put(top: io.Folder, staged: Str, destination: Str) {
+  if top.stat(destination) is none {
+    top.rename_new(staged, destination, durable: false)
+  } else if not top.swap(staged, destination, durable: false) {
+    fail top.error(destination, :unsupported)
+  }
+}
