@@ -42,9 +42,16 @@ pub fn apply(path: Path, plan_file: Path, is_dry_run: Bool) {
   plan_text = system.decode_file_name(io.read(plan_file))
   opened = if is_dry_run { site.open_to_read(path) } else { site.open_to_edit(path) }
   was = opened.register()
-  now = plan.apply(was, plan.parse(plan_text), time.date(Clock.now())) catch e {
+
+  // After a crash, it's safe to run the same command again without knowing how far it got.
+  plan_sha256 = contents.fingerprint_of_bytes(plan_text)
+  if was.last_plan == plan_sha256 { return say("this plan is already applied") }
+
+  var now = plan.apply(was, plan.parse(plan_text), time.date(Clock.now())) catch e {
     fail refused("{e}")
   }
+
+  now.last_plan = plan_sha256
 
   change = Change { was, now }
   show(if is_dry_run { opened.preview(change) } else { opened.commit(change) })
@@ -52,6 +59,15 @@ pub fn apply(path: Path, plan_file: Path, is_dry_run: Bool) {
   moved = ids.count(id => change.first_location(id) != change.now.datasets[id].location)
   counts = "{moved} moved, {ids.count(id => change.withdraws(id))} withdrawn"
   say(if is_dry_run { "dry run: {counts}" } else { "applied: {counts}" })
+}
+
+pub fn repair(path: Path) {
+  opened = site.open_to_edit(path)
+  register = opened.register()
+  done = opened.commit(Change { was: register, now: register })
+  for restored in done.arrivals { say("restore {restored}") }
+  show(done)
+  say("the links and notices match the register")
 }
 
 fn show(work: Work) {

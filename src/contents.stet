@@ -10,6 +10,8 @@ pub fn fingerprint(file: io.File) -> Text {
   codec.hex(hash.digest())
 }
 
+pub fn fingerprint_of_bytes(bytes: [u8]) -> Text { codec.hex(sha256.sha256(bytes)) }
+
 // Whether the file holds the notice of the dataset whose path it's at.
 pub fn is_notice(tree: io.Folder, file: io.Entry, register: Register) -> Bool {
   notice = register.dataset_at(file.name)?.notice else return false

@@ -11,6 +11,7 @@ type Command =
   | init(site: cli.File)  // start a register
   | publish(site: cli.File)  // register the new files in the tree
   | apply(site: cli.File, plan: cli.File, Applying)  // carry out a plan of moves and withdrawals
+  | repair(site: cli.File)  // finish an interrupted change, and restore links and notices
   | list(site: cli.File, Listing)  // show every path ever published, and where it leads
 
 data Applying {
@@ -30,6 +31,7 @@ fn run(command: Command) {
     :init(folder) => commands.init(folder.path())
     :publish(folder) => commands.publish(folder.path())
     :apply(folder, plan, options) => commands.apply(folder.path(), plan.path(), options.dry_run)
+    :repair(folder) => commands.repair(folder.path())
     :list(folder, listing) => commands.list(folder.path(), listing.within)
   }
 }
@@ -44,6 +46,8 @@ fn main() -> u8 {
   run(command) catch e {
     return match e {
       site.Refused(refused) => report(1, refused.reasons)
+      site.Interrupted(stop) =>
+        report(3, [stop.cause.unquoted(), "old paths still work. To finish, run the command again"])
       io.Error(error) => report(3, [error.unquoted()])
     }
   }

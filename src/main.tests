@@ -1,14 +1,7 @@
 // These tests run the real main on a simulated machine.
+import file_details
 import server/scenarios { CommandResult, read_file, remove_file, run_command, write_file }
-import ./scenes { apply, by_hand, listing, publish, refusal, succeed, try_plan, visit }
-
-fn with_site(paths: [Str], scene: fn()) {
-  scenarios.run(main, autostart: false, () => {
-    _ = succeed("init site")
-    publish(paths)
-    scene()
-  })
-}
+import ./scenes { apply, by_hand, listing, publish, refusal, succeed, try_plan, visit, with_site }
 
 test "publish registers each new file once" with scenarios {
   with_site(["a/x"], () => {
@@ -119,5 +112,31 @@ test "a dry run and a refused plan change nothing" with scenarios {
 
     expect listing() == ["a/x", "b/draft", "b/y"] and listing("oldpaths") == ["register.json"]
     expect read_file("site/oldpaths/register.json") == register
+  })
+}
+
+test "a plan that's run twice in a row is applied once" with scenarios {
+  with_site(["a/x"], () => {
+    _ = apply("move a a/old")
+    expect apply("move a a/old") == "this plan is already applied\n"
+    expect listing() == ["a/old/x", "a/x -> old/x"]
+
+    publish(["a/y"])
+    expect apply("move a a/old").ends_with("applied: 2 moved, 0 withdrawn\n")
+  })
+}
+
+test "repair restores links and notices that were removed or bent" with scenarios {
+  with_site(["a/x", "a/y", "z"], () => {
+    _ = apply("move a b\nmove z c/z\nwithdraw b/y why")
+    intact = listing()
+    by_hand(tree => {
+      for path in ["a", "b/y", "z"] { tree.remove(path) }
+      file_details.make_symlink_below(tree, "z", "b/x")
+    })
+
+    expect succeed("repair site")
+      == "restore b/y\nlink a -> b\nlink z -> c/z\nthe links and notices match the register\n"
+    expect listing() == intact and visit("z") == "z"
   })
 }

@@ -6,13 +6,13 @@ pub const register = "{records}/register.json"
 // The register as it will be once the change that's under way is done.
 pub const pending = "{records}/pending.json"
 
-// Withdrawn files, each at the path that it was withdrawn from.
+// Withdrawn files, each at the last path that it had in the tree.
 pub const withdrawn = "{records}/withdrawn"
 
 // What's being made ready for the tree. It's never the only copy of anything.
 pub const staging = "{records}/staging"
 
-// The same once it's ready. It's then swapped with what's in the tree, which is left here.
+// The same once the change is decided. It's swapped with what's in the tree, which is left here.
 pub const exchange = "{records}/exchange"
 
 // Files that someone put in the tree just as their place was swapped out.

@@ -14,6 +14,9 @@ pub type Register {
   pub readonly datasets: List<Dataset> = [],
   pub readonly paths: Map<Text, Publication> = Map(),
 
+  // The fingerprint of the latest plan, unless a dataset has been published since.
+  pub last_plan: Text? = none,
+
   // Every folder that ever held a published path, with the full paths of what was directly in it.
   // It's an index of `paths`, and isn't saved.
   pub readonly folders: Map<Text, List<Text>> = Map(),
@@ -96,6 +99,7 @@ pub fn Register.publish(edit self, path: Str, sha256: Str, today: Date) {
   add_to_folders(edit @folders, @paths, path)
   @paths[path] = Publication { dataset: @datasets.size, since: today }
   @datasets.push(Dataset { location: path, sha256 })
+  @last_plan = none
 }
 
 // Moves a dataset to a new path, or back to one of its own.

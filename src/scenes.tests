@@ -3,6 +3,15 @@ import file_details
 import io
 import system
 import server/scenarios { CommandResult, main_host, run_command, write_file }
+import ./main
+
+pub fn with_site(paths: [Str], scene: fn()) {
+  scenarios.run(main.main, autostart: false, () => {
+    _ = succeed("init site")
+    publish(paths)
+    scene()
+  })
+}
 
 // Runs a command that has to succeed, and returns what it printed.
 pub fn succeed(arguments: Str) -> Text {

@@ -12,6 +12,9 @@ pub data Refused { reasons: List<Text> }
 
 pub fn refused(reason: Str) -> Refused { Refused { reasons: [reason] } }
 
+// The disk failed once a change had begun. Every published path still works.
+pub data Interrupted { cause: io.Error }
+
 // Other runs can't change a site while it's open.
 pub type Site { pub readonly top: io.Folder, lock: io.Lock }
 
@@ -28,13 +31,19 @@ pub fn create(path: Path) {
 pub fn open_to_read(path: Path) -> Site {
   top = io.Folder.open_to_read(path)
   lock = top.lock(shared: true)
+  if top.exists(places.pending) {
+    fail refused("a change was interrupted. To finish it, run oldpaths repair")
+  }
+
   Site { top, lock }
 }
 
 pub fn open_to_edit(path: Path) -> Site {
   top = io.Folder.open_to_edit(path)
   lock = top.lock()
-  Site { top, lock }
+  site = Site { top, lock }
+  site.recover()
+  site
 }
 
 pub fn Site.register(self) -> Register {
@@ -54,15 +63,39 @@ pub fn Site.preview(self, change: Change) -> Work {
   }
 }
 
-// Every command that changes the register or the tree goes through here.
+// Every command that changes the register or the tree goes through here. Saving the pending
+// register decides the change: before that nothing has happened, and after it the next run finishes
+// whatever this one doesn't.
 pub fn Site.commit(self, change: Change) -> Work {
   to_do = @preview(change)
   staging.prepare(@top, to_do)
-  @top.save(places.pending, change.now.encode())
-  staging.put_in_place(@top, to_do)
-  @top.rename(places.pending, places.register)
-  @clear_leftovers(change.now)
+  {
+    if not change.is_resumed { @top.save(places.pending, change.now.encode()) }
+    staging.put_in_place(@top, to_do)
+    @top.rename(places.pending, places.register)
+    @clear_leftovers(change.now)
+  } catch cause {
+    fail Interrupted { cause }
+  }
+
   to_do
+}
+
+// Finishes or clears away whatever an earlier run left.
+fn Site.recover(self) {
+  pending = @read_register(places.pending)
+  if pending is none and not (@top.exists(places.staging) or @top.exists(places.exchange)) {
+    return
+  }
+
+  // What that run did may not be durable yet, and this one is about to rely on it.
+  @top.sync_tree()
+  was = @register()
+  @clear_leftovers(pending else was)
+  if pending is some(now) {
+    Log.line("oldpaths: finishing a change that was interrupted")
+    _ = @commit(Change { was, now, is_resumed: true })
+  }
 }
 
 fn Site.clear_leftovers(self, register: Register) {

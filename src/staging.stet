@@ -55,7 +55,6 @@ pub fn prepare(top: io.Folder, work: Work) {
   }
 
   top.sync_tree(places.staging)
-  top.rename_new(places.staging, places.exchange)
 }
 
 fn stage_file(top: io.Folder, from: Str, staged: Str) {
@@ -81,6 +80,7 @@ fn stage_notice(top: io.Folder, text: Str, staged: Str) {
 
 // Each round is durable before the next one relies on it.
 pub fn put_in_place(top: io.Folder, work: Work) {
+  top.rename_new(places.staging, places.exchange)
   for folder in parents(work.to_archive) { top.make_folders(join(places.withdrawn, folder)) }
   for round in Round.all {
     staged = "{places.exchange}/{round.name}"

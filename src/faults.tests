@@ -1,0 +1,96 @@
+// Crashes, failing disks and other people, at each step of a reorganization.
+import sim
+import server/scenarios {
+  check_all_or_nothing, check_concurrent, read_file, run_command, write_file,
+}
+import ./scenes { apply, listing, succeed, visit, with_site }
+
+// The plan expands two links, collapses a folder, moves a file back, and withdraws one as it moves.
+fn with_plan_ready(scene: fn()) {
+  with_site(["a/x", "a/s/y", "d/z", "w"], () => {
+    _ = apply("move a b\nmove w v")
+    write_file("plan", "move b/x c/x\nwithdraw c/x why\nmove d c/d\nmove v w")
+    scene()
+  })
+}
+
+const listing_before: List<Text> = ["a -> b", "b/s/y", "b/x", "d/z", "v", "w -> v"]
+
+const listing_after: List<Text> = [
+  "a/s -> ../b/s", "a/x -> ../c/x", "b/s/y", "b/x -> ../c/x", "c/d/z", "c/x", "d -> c/d", "v -> w",
+  "w",
+]
+
+fn expect_old_paths_work() {
+  for (path, dataset) in [
+    ("a/s/y", "a/s/y"),
+    ("b/s/y", "a/s/y"),
+    ("d/z", "d/z"),
+    ("v", "w"),
+    ("w", "w"),
+  ] {
+    expect visit(path) == dataset
+  }
+
+  for path in ["a/x", "b/x"] {
+    expect visit(path) is some(text) and (text == "a/x" or text.ends_with("Reason: why\n"))
+  }
+}
+
+fn expect_applied() {
+  expect listing() == listing_after
+  expect listing("oldpaths") == ["register.json", "withdrawn/b/x"]
+  expect read_file("site/oldpaths/withdrawn/b/x") == "a/x"
+  expect_old_paths_work()
+}
+
+test "old paths work after any fault, and the plan is applied whole or not at all" with scenarios {
+  with_plan_ready(() => {
+    result = simulate(() => run_command("apply site plan"))
+    expect_old_paths_work()
+
+    expect run_command("repair site").exit_code == 0
+    if result.exit_code != 0 and listing() == listing_before { _ = succeed("apply site plan") }
+    expect_applied()
+  })
+}
+
+test "a plan that's run again after a fault is finished, even if that run fails too"
+    with scenarios {
+  set_time_limit(300s)
+  with_plan_ready(() => check_all_or_nothing("apply site plan", reads: [
+    "repair site", "list site",
+  ]))
+}
+
+test "old paths work at every moment of a reorganization" with scenarios {
+  with_plan_ready(() => {
+    operation = each(1..=600)
+    (_, looked) = sim.pause_at_file_operation(
+      operation,
+      1m,
+      () => succeed("apply site plan"),
+      _ => expect_old_paths_work(),
+    )
+
+    if operation == 600 { expect looked is none }  // So no operation was left out.
+    expect_applied()
+  })
+}
+
+table Rival  | arguments: Str {
+  plan       | "apply site plan"
+  other_plan | "apply site other"
+  publish    | "publish site"
+  list       | "list site"
+}
+
+test "two commands at once act as if one ran after the other" with scenarios {
+  set_time_limit(300s)
+  with_site(["a/x"], () => {
+    write_file("site/public/y", "new")
+    write_file("plan", "move a b")
+    write_file("other", "move a/x c")
+    check_concurrent("apply site plan", each(Rival.all).arguments, reads: ["list site"])
+  })
+}
