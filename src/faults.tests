@@ -1,9 +1,12 @@
 // Crashes, failing disks and other people, at each step of a reorganization.
+import file_details
+import io
 import sim
+import system
 import server/scenarios {
-  check_all_or_nothing, check_concurrent, read_file, run_command, write_file,
+  check_all_or_nothing, check_concurrent, main_host, read_file, run_command, write_file,
 }
-import ./scenes { apply, listing, succeed, visit, with_site }
+import ./scenes { apply, by_hand, listing, succeed, try_plan, visit, with_site }
 
 // The plan expands two links, collapses a folder, moves a file back, and withdraws one as it moves.
 fn with_plan_ready(scene: fn()) {
@@ -92,5 +95,47 @@ test "two commands at once act as if one ran after the other" with scenarios {
     write_file("plan", "move a b")
     write_file("other", "move a/x c")
     check_concurrent("apply site plan", each(Rival.all).arguments, reads: ["list site"])
+  })
+}
+
+test "a disk that couldn't finish a plan refuses it before anything changes" with scenarios {
+  with_site(["a/x", "b/y"], () => {
+    problem = each("swapping", "denied", "different disk")
+    match problem {
+      "swapping" => main_host().edit_disk(disk => disk.supports_swaps = false)
+      "denied" => by_hand(tree => file_details.set_metadata(tree, "b", mode: 0o555))
+      else => main_host().edit_disk(disk => disk.mount("site/public/b"))
+    }
+
+    result = try_plan("move a/x b/x")
+    expect result.exit_code == 3 and result.stderr.contains(problem)
+    expect listing() == ["a/x", "b/y"]
+    expect succeed("list site a") == "a/x\t2027-03-01\tcurrent\ta/x\n"
+  })
+}
+
+// The file is a draft in the folder that moves, a dataset's new edition, or at the destination.
+test "a file that someone saves during a reorganization is never lost" with scenarios {
+  with_site(["a/x", "y"], () => {
+    write_file("plan", "move a b\nmove y z")
+    (path, operation) = (each("a/draft", "y", "z"), each(1..=300))
+    (_, saved) = sim.pause_at_file_operation(
+      operation,
+      1m,
+      () => run_command("apply site plan"),
+      _ => {
+        main_host().run_function(() => {
+          io.save("site/new", "precious")
+          io.rename("site/new", system.any_path("site/public/{path}"))
+        })
+      },
+    )
+
+    if operation == 300 { expect saved is none }  // So no operation was left out.
+    _ = run_command("repair site")
+    if saved is not none {
+      expect listing("")
+        .any(file => not file.contains(" -> ") and read_file("site/{file}") == "precious")
+    }
   })
 }

@@ -51,7 +51,7 @@ pub fn visit(path: Str) -> Text? {
 // The files and links below a folder of the site.
 pub fn listing(folder: Str = "public") -> List<Text> {
   main_host().run_function(() => {
-    tree = io.Folder.open_to_read("site").subfolder(folder)
+    tree = io.Folder.open_to_read(system.any_path("site/{folder}"))
     tree.walk(enter: _ => true).filter(entry => entry.stat.kind != :folder).map(entry => {
       if entry.stat.kind != :link { return entry.name }
       "{entry.name} -> {file_details.link_target_in(tree, entry.name).utf8_lossy()}"

@@ -5,7 +5,7 @@ import ./places
 import ./register { Register }
 import ./staging
 import ./survey
-import ./work { Change, Work }
+import ./work { Change, Survey, Work }
 
 // The command can't be done, for reasons that its user can mend.
 pub data Refused { reasons: List<Text> }
@@ -57,8 +57,10 @@ fn Site.read_register(self, file: Str) -> Register? {
 }
 
 // What a change would do to the tree.
-pub fn Site.preview(self, change: Change) -> Work {
-  work.of(change, survey.of(@top, change)) catch work.Blocked(blocked) {
+pub fn Site.preview(self, change: Change) -> Work { work_for(change, survey.of(@top, change)) }
+
+fn work_for(change: Change, found: Survey) -> Work {
+  work.of(change, found) catch work.Blocked(blocked) {
     fail Refused { reasons: blocked.obstacles.map(obstacle => "{obstacle}") }
   }
 }
@@ -67,8 +69,9 @@ pub fn Site.preview(self, change: Change) -> Work {
 // register decides the change: before that nothing has happened, and after it the next run finishes
 // whatever this one doesn't.
 pub fn Site.commit(self, change: Change) -> Work {
-  to_do = @preview(change)
-  staging.prepare(@top, to_do)
+  found = survey.of(@top, change)
+  to_do = work_for(change, found)
+  staging.prepare(@top, to_do, found)
   {
     if not change.is_resumed { @top.save(places.pending, change.now.encode()) }
     staging.put_in_place(@top, to_do)

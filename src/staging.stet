@@ -2,9 +2,10 @@
 // does no harm. Each piece then goes in by one atomic rename or swap.
 import file_details
 import io
+import unix { FileControl }
 import ./places
 import ./tree_paths { parent }
-import ./work { Work }
+import ./work { Survey, Work }
 
 // Each round is staged in a folder of its own, at the paths that it will have.
 pub table Round | destination: Str {
@@ -27,7 +28,12 @@ fn join(folder: Str, path: Str) -> Text {
   if path.is_empty() { folder } else { "{folder}/{path}" }
 }
 
-pub fn prepare(top: io.Folder, work: Work) {
+// Builds all that's new, and makes sure that it can go in, since there's no way back after that.
+pub fn prepare(top: io.Folder, work: Work, survey: Survey) {
+  top.make_folders(places.staging, durable: false)
+  check_can_swap(top)
+  for folder in work.changed_folders(survey) { check_can_change(top, join(places.public, folder)) }
+
   for round in Round.all {
     staged = "{places.staging}/{round.name}"
     top.make_folders(staged, durable: false)
@@ -55,6 +61,29 @@ pub fn prepare(top: io.Folder, work: Work) {
   }
 
   top.sync_tree(places.staging)
+}
+
+// Some file systems can't, such as NFS.
+fn check_can_swap(top: io.Folder) {
+  (left, right) = ("{places.staging}/left", "{places.staging}/right")
+  for probe in [left, right] { top.make_folders(probe, durable: false) }
+  if not top.swap(left, right, durable: false) {
+    fail io.Error { path: "{top.name} (swapping two names in one step)", reason: :unsupported }
+  }
+
+  for probe in [left, right] { top.remove(probe, durable: false) }
+}
+
+fn check_can_change(top: io.Folder, path: Str) {
+  folder = top.subfolder(path)
+  if folder.stat()?.device != top.stat(places.staging)?.device {
+    fail top.error(path, :cross_device)
+  }
+
+  // Where the system can't be asked, a lack of permission shows when the change is made.
+  if FileControl.check_write_access_in(folder.handle, "", false) is :failed(reason) {
+    fail top.error(path, reason)
+  }
 }
 
 fn stage_file(top: io.Folder, from: Str, staged: Str) {

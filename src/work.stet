@@ -165,6 +165,18 @@ fn Planner.is_spare(self, path: Str, found: Found) -> Bool {
   }
 }
 
+// The folders on the disk whose entries the work changes, including those that it empties.
+pub fn Work.changed_folders(self, survey: Survey) -> List<Text> {
+  displaced = @displaced()
+  var folders = Set<Text>()
+  for path in displaced { folders.add(parent(path)) }
+  for path, found in survey.tree {
+    if found == :folder and is_within_any(path, displaced) { folders.add(path) }
+  }
+
+  folders.keys().filter(folder => survey.is_folder(folder))
+}
+
 fn Work.displaced(self) -> Set<Text> { Set.of(@arrivals + @links.keys()) }
 
 fn is_within_any(path: Str, tops: Set<Text>) -> Bool {
