@@ -1,6 +1,7 @@
 import io
 import system
 import time
+import ./audit
 import ./contents
 import ./places
 import ./plan
@@ -73,6 +74,21 @@ pub fn repair(path: Path) {
 fn show(work: Work) {
   for path in work.to_archive { say("archive {path}") }
   for path, target in work.links { say("link {path} -> {target}") }
+}
+
+pub fn audit_site(path: Path) {
+  opened = site.open_to_read(path)
+  register = opened.register()
+  tree = opened.top.subfolder(places.public)
+  for stray in audit.unregistered(tree, register) { say("unregistered {stray}") }
+
+  faults = audit.faults("{path}/{places.public}", tree, register)
+  for broken, fault in faults { say("broken {broken}: {fault}") }
+
+  paths = register.paths.size.with_noun("path", "paths")
+  if not faults.is_empty() { fail refused("{faults.size} of {paths} failed the audit") }
+  datasets = register.datasets.size.with_noun("dataset", "datasets")
+  say("tried {paths} of {datasets}, and all of them work")
 }
 
 // The columns are for other programs to read, so names are written as the bytes that they are.

@@ -12,6 +12,7 @@ type Command =
   | publish(site: cli.File)  // register the new files in the tree
   | apply(site: cli.File, plan: cli.File, Applying)  // carry out a plan of moves and withdrawals
   | repair(site: cli.File)  // finish an interrupted change, and restore links and notices
+  | audit(site: cli.File)  // try every path ever published
   | list(site: cli.File, Listing)  // show every path ever published, and where it leads
 
 data Applying {
@@ -32,6 +33,7 @@ fn run(command: Command) {
     :publish(folder) => commands.publish(folder.path())
     :apply(folder, plan, options) => commands.apply(folder.path(), plan.path(), options.dry_run)
     :repair(folder) => commands.repair(folder.path())
+    :audit(folder) => commands.audit_site(folder.path())
     :list(folder, listing) => commands.list(folder.path(), listing.within)
   }
 }

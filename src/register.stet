@@ -61,6 +61,9 @@ pub Clash is Shown {
 
 pub fn Register.new() -> Register { Register {} }
 
+// Whether `path` was ever published, as a file or as a folder.
+pub fn Register.knows(self, path: Str) -> Bool { @paths.has(path) or @folders.has(path) }
+
 // The dataset that `path` was published for.
 pub fn Register.dataset_at(self, path: Str) -> read Dataset? {
   @datasets[(try @paths.get(path)).dataset]

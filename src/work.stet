@@ -157,7 +157,7 @@ fn Planner.is_spare(self, path: Str, found: Found) -> Bool {
   match found {
     :folder | :notice => true  // What's in a folder is judged by itself.
     :special => false
-    :link(_) => @change.was.paths.has(path) or @change.was.folders.has(path)
+    :link(_) => @change.was.knows(path)
     :file(file) => {
       id = @change.now.paths.get(path)?.dataset else return false
       (@survey.archived.get(id) else @originals[id]?.file) == file
