@@ -39,6 +39,29 @@ pub fn publish(path: Path) {
   say("published {added.size.with_noun("dataset", "datasets")}")
 }
 
+// Accepts the present contents of the datasets at or below `within`, which the audit then expects.
+pub fn revise(path: Path, within: Str) {
+  opened = site.open_to_edit(path)
+  was = opened.register()
+  tree = opened.top.subfolder(places.public)
+  ids = was.datasets_within(within) catch absent { fail refused("{absent}") }
+  var now = copy was, revised = List<Text>()
+  for id in ids {
+    dataset = was.datasets[id]
+    if dataset.notice is not none { continue }
+    fingerprint = contents.fingerprint(tree.open(dataset.location))
+    if fingerprint == dataset.sha256 { continue }
+    now.revise(id, fingerprint)
+    revised.push(dataset.location)
+  }
+
+  tree.sync_all(revised + tree_paths.holding_folders(revised))
+  done = opened.commit(Change { was, now })
+  for location in revised { say("revise {location}") }
+  show(done)
+  say("revised {revised.size.with_noun("dataset", "datasets")}")
+}
+
 pub fn apply(path: Path, plan_file: Path, is_dry_run: Bool) {
   plan_text = system.decode_file_name(io.read(plan_file))
   opened = if is_dry_run { site.open_to_read(path) } else { site.open_to_edit(path) }

@@ -10,6 +10,7 @@ import ./site
 type Command =
   | init(site: cli.File)  // start a register
   | publish(site: cli.File)  // register the new files in the tree
+  | revise(site: cli.File, path: Text)  // accept new editions of the datasets at a path
   | apply(site: cli.File, plan: cli.File, Applying)  // carry out a plan of moves and withdrawals
   | repair(site: cli.File)  // finish an interrupted change, and restore links and notices
   | audit(site: cli.File)  // try every path ever published
@@ -31,6 +32,7 @@ fn run(command: Command) {
   match command {
     :init(folder) => commands.init(folder.path())
     :publish(folder) => commands.publish(folder.path())
+    :revise(folder, path) => commands.revise(folder.path(), path)
     :apply(folder, plan, options) => commands.apply(folder.path(), plan.path(), options.dry_run)
     :repair(folder) => commands.repair(folder.path())
     :audit(folder) => commands.audit_site(folder.path())

@@ -140,3 +140,20 @@ test "repair restores links and notices that were removed or bent" with scenario
     expect listing() == intact and visit("z") == "z"
   })
 }
+
+test "a new edition passes the audit once it's accepted, and a notice can't be revised"
+    with scenarios {
+  with_site(["a/x", "a/y", "a/z"], () => {
+    _ = apply("move a b\nwithdraw b/z why")
+    write_file("site/public/b/x", "second edition")
+    expect run_command("audit site").exit_code == 1
+    expect run_command("revise site a/x") == refusal("a/x is retired: a/x is now at b/x")
+    expect succeed("revise site b") == "revise b/x\nrevised 1 dataset\n"
+    _ = succeed("audit site")
+    expect visit("a/x") == "second edition"
+
+    write_file("site/public/b/z", "back again")
+    expect run_command("revise site b/z")
+      == refusal("b/z is in the way, and isn't what was published there")
+  })
+}

@@ -67,7 +67,7 @@ pub fn apply(was: Register, steps: [Step], today: Date) -> Register {
 }
 
 fn take_step(edit draft: Register, step: Step, today: Date) {
-  ids = datasets_within(draft, step)
+  ids = draft.datasets_within(step.path) catch absent { fail step.refused("{absent}") }
   match step.action {
     :move(to) => for id in ids {
       new_path = to + draft.datasets[id].location[step.path.size..]
@@ -83,21 +83,6 @@ fn take_step(edit draft: Register, step: Step, today: Date) {
       }
     }
   }
-}
-
-// The datasets that are now at the step's path, or below it. A retired path is refused, since a
-// plan that names one was written for an older tree.
-fn datasets_within(register: Register, step: Step) -> List<Size> {
-  paths = register.paths_within(step.path)
-  first = paths.first() else fail step.refused("{step.path} isn't published")
-  ids = paths
-    .filter(path => register.location_of(path) == path)
-    .map(path => register.paths[path].dataset)
-  if ids.is_empty() {
-    fail step.refused("{step.path} is retired: {first} is now at {register.location_of(first)}")
-  }
-
-  ids
 }
 
 fn Step.refused(self, reason: Str) -> Refused { Refused { line_number: @line_number, reason } }

@@ -59,6 +59,18 @@ pub Clash is Shown {
   }
 }
 
+// Why there's no dataset at a path.
+pub type Absent = unpublished(path: Text) | retired(path: Text, example: Text, location: Text)
+
+pub Absent is Shown {
+  fn text(self) -> Text {
+    match self {
+      :unpublished(path) => "{path} isn't published"
+      :retired(path, example, location) => "{path} is retired: {example} is now at {location}"
+    }
+  }
+}
+
 pub fn Register.new() -> Register { Register {} }
 
 // Whether `path` was ever published, as a file or as a folder.
@@ -69,7 +81,7 @@ pub fn Register.dataset_at(self, path: Str) -> read Dataset? {
   @datasets[(try @paths.get(path)).dataset]
 }
 
-pub fn Register.location_of(self, path: Str) -> Str {
+fn Register.location_of(self, path: Str) -> Str {
   require @paths.has(path)
 
   @datasets[@paths[path].dataset].location
@@ -87,6 +99,16 @@ pub fn Register.paths_within(self, path: Str) -> List<Text> {
   }
 
   found.sorted()
+}
+
+// The datasets that are now at `path` or below it. It fails on a retired path, since whoever names
+// one has an older tree in mind.
+pub fn Register.datasets_within(self, path: Str) -> List<Size> {
+  paths = @paths_within(path)
+  first = paths.first() else fail Absent.unpublished(path)
+  locations = paths.filter(published => @location_of(published) == published)
+  if locations.is_empty() { fail Absent.retired(path, first, @location_of(first)) }
+  locations.map(location => @paths[location].dataset)
 }
 
 // Adds a dataset, at a path that has never been published.
@@ -123,6 +145,13 @@ pub fn Register.relocate(edit self, id: Size, path: Str, today: Date) {
   }
 
   @datasets[id].location = path
+}
+
+// Records a new edition of the same dataset.
+pub fn Register.revise(edit self, id: Size, sha256: Str) {
+  require id < @datasets.size
+
+  @datasets[id].sha256 = sha256
 }
 
 // A dataset that's already withdrawn keeps its first notice.
