@@ -63,6 +63,12 @@ pub fn revise(path: Path, within: Str) {
 }
 
 pub fn apply(path: Path, plan_file: Path, is_dry_run: Bool) {
+  // A dry run changes nothing.
+  claim never uses files except [files.read, site.open_to_read, site.open_to_edit, site.Site.commit]
+  claim if is_dry_run {
+    site.open_to_edit never called and site.Site.commit never called
+  }
+
   plan_text = system.decode_file_name(io.read(plan_file))
   opened = if is_dry_run { site.open_to_read(path) } else { site.open_to_edit(path) }
   was = opened.register()
@@ -100,6 +106,8 @@ fn show(work: Work) {
 }
 
 pub fn audit_site(path: Path) {
+  claim never uses files except [files.read, site.open_to_read]
+
   opened = site.open_to_read(path)
   register = opened.register()
   tree = opened.top.subfolder(places.public)

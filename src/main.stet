@@ -6,6 +6,16 @@ import system
 import ./commands
 import ./site
 
+// Nothing is written except by starting a site, by recovering one as it's opened, or by a commit.
+claim never uses files except [
+  files.read,
+  io.Folder.lock,
+  io.Folder.sync_all,
+  site.create,
+  site.open_to_edit,
+  site.Site.commit,
+]
+
 // Reorganizes the data tree in SITE/public, and keeps every path that was ever published working.
 type Command =
   | init(site: cli.File)  // start a register

@@ -157,3 +157,15 @@ test "a new edition passes the audit once it's accepted, and a notice can't be r
       == refusal("b/z is in the way, and isn't what was published there")
   })
 }
+
+test "a pending change that would forget a path isn't finished" with scenarios {
+  with_site(["a"], () => {
+    stale = read_file("site/oldpaths/register.json") else panic("no register")
+    _ = apply("move a b")
+    write_file("site/oldpaths/pending.json", stale)
+    expect run_command("audit site")
+      == refusal("a change was interrupted. To finish it, run oldpaths repair")
+    expect run_command("repair site")
+      == refusal("site/oldpaths/pending.json doesn't follow from the register")
+  })
+}

@@ -73,6 +73,11 @@ pub Absent is Shown {
 
 pub fn Register.new() -> Register { Register {} }
 
+// Whether every path of an earlier register still belongs to the same dataset.
+pub fn Register.keeps_paths_of(self, earlier: Register) -> Bool {
+  every path, publication in earlier.paths { @paths.get(path) == publication }
+}
+
 // Whether `path` was ever published, as a file or as a folder.
 pub fn Register.knows(self, path: Str) -> Bool { @paths.has(path) or @folders.has(path) }
 

@@ -29,6 +29,8 @@ pub fn create(path: Path) {
 }
 
 pub fn open_to_read(path: Path) -> Site {
+  claim never uses files except [files.read, io.Folder.lock]
+
   top = io.Folder.open_to_read(path)
   lock = top.lock(shared: true)
   if top.exists(places.pending) {
@@ -69,6 +71,8 @@ fn work_for(change: Change, found: Survey) -> Work {
 // register decides the change: before that nothing has happened, and after it the next run finishes
 // whatever this one doesn't.
 pub fn Site.commit(self, change: Change) -> Work {
+  proved require change.now.keeps_paths_of(change.was)
+
   found = survey.of(@top, change)
   to_do = work_for(change, found)
   staging.prepare(@top, to_do, found)
@@ -94,6 +98,10 @@ fn Site.recover(self) {
   // What that run did may not be durable yet, and this one is about to rely on it.
   @top.sync_tree()
   was = @register()
+  if pending is some(now) and not now.keeps_paths_of(was) {
+    fail refused("{@top.name_of(places.pending)} doesn't follow from the register")
+  }
+
   @clear_leftovers(pending else was)
   if pending is some(now) {
     Log.line("oldpaths: finishing a change that was interrupted")
