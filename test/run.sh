@@ -2,8 +2,51 @@
 # Runs the built program, $PROGRAM, on a real file system. It starts in an empty folder.
 set -eu
 
-mkdir -p site/public/health
+same() { [ "$1" = "$2" ] || { echo "expected '$2', but got '$1'"; exit 1; }; }
+apply() { printf '%s\n' "$@" > plan && "$PROGRAM" apply site plan > /dev/null; }
+links() { (cd site/public && find . -type l -printf '%P -> %l\n' | LC_ALL=C sort | paste -sd ,); }
+
+latin1=$(printf 'caf\351.csv')
+mkdir -p site/public/health/vets
 echo flu > site/public/health/flu.csv
-"$PROGRAM" init site
-"$PROGRAM" publish site
-"$PROGRAM" list site | grep -q '^health/flu.csv.*current'
+echo cows > 'site/public/health/vets/dairy cows.csv'
+echo cafes > "site/public/health/$latin1"
+chmod 755 site/public
+chmod 2775 site/public/health
+"$PROGRAM" init site > /dev/null
+"$PROGRAM" publish site > /dev/null
+file_before=$(stat -c '%i %a %y' site/public/health/flu.csv)
+
+# A folder moves whole. Its files are the same files, and a strict umask locks no visitor out.
+umask 077
+apply 'move health welfare/health'
+same "$(links)" 'health -> welfare/health'
+same "$(stat -c '%i %a %y' site/public/welfare/health/flu.csv)" "$file_before"
+same "$(stat -c %a site/public/welfare/health)" 2775
+same "$(stat -c %a site/public/welfare)" "$(stat -c %a site/public)"
+
+# Its contents scatter, and one is withdrawn.
+apply 'move welfare/health/vets farming' "move welfare/health/$latin1 cafes.csv" \
+  'withdraw welfare/health/flu.csv "It named patients."'
+same "$(readlink site/public/health/vets)" ../farming
+same "$(cat 'site/public/health/vets/dairy cows.csv')" cows
+same "$(cat "site/public/health/$latin1")" cafes
+same "$(tail -n 1 site/public/health/flu.csv)" 'Reason: It named patients.'
+same "$(stat -L -c %a site/public/health/flu.csv)" 644
+same "$(cat site/oldpaths/withdrawn/welfare/health/flu.csv)" flu
+"$PROGRAM" list site | cut -f 1 | while IFS= read -r path; do test -f "site/public/$path"; done
+
+# A site that's restored from a backup, with new inodes and in another folder, carries on.
+mv site lost
+cp -RP lost site
+rm -r lost
+apply 'move welfare care' 'move farming/"dairy cows.csv" cows.csv'
+same "$("$PROGRAM" audit site)" 'tried 10 paths of 3 datasets, and all of them work'
+
+# A link that leads out of the tree fails the audit, and repair mends it.
+echo cows > outside
+ln -sf ../../../outside 'site/public/farming/dairy cows.csv'
+if "$PROGRAM" audit site > report 2>&1; then echo 'the audit missed a bent link'; exit 1; fi
+grep -q '^broken farming/dairy cows.csv' report
+"$PROGRAM" repair site > /dev/null
+"$PROGRAM" audit site > /dev/null
