@@ -1,12 +1,14 @@
 // Paths below the top of the published tree, such as health/2024/flu.csv. The top itself is "".
 import system
 
-// These two limits are Linux's.
-const max_name_bytes = 255
-const max_path_bytes = 4095
+const max_name_bytes = 255  // This limit is Linux's.
 
-pub const path_rule = "a path is names joined by /, with no control character, and no name that's "
-  + "empty, . or .., or too long for Linux"
+// Linux allows 4,095 bytes in a path or a link. A published path has to stay within that for ever,
+// behind the site's own path, and as a link that climbs out of it and down another.
+const max_path_bytes = 1024
+
+pub const path_rule = "a path has at most {max_path_bytes} bytes and no control character, and "
+  + "no name in it is empty, . or .., or over {max_name_bytes} bytes"
 
 pub fn is_valid(path: Str) -> Bool {
   system.raw_name_bytes(path).size <= max_path_bytes

@@ -2,7 +2,7 @@ test "a valid path can't leave the tree, and has only one spelling" {
   expect is_valid(each("a", "a/b.csv", "año 2024/.hidden", "...", "n".repeat(255)))
   expect not is_valid(each("", "/a", "a/", "a//b", "./a", "a/..", "../a", "a\nb", "a\0"))
   expect not is_valid("n".repeat(256))
-  expect not is_valid("n/".repeat(2048) + "n")
+  expect is_valid("n/".repeat(511) + "nn") and not is_valid("n/".repeat(512) + "n")
 }
 
 expect parent("a/b/c") == "a/b" and parent("a") == ""

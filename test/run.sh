@@ -50,3 +50,11 @@ if "$PROGRAM" audit site > report 2>&1; then echo 'the audit missed a bent link'
 grep -q '^broken farming/dairy cows.csv' report
 "$PROGRAM" repair site > /dev/null
 "$PROGRAM" audit site > /dev/null
+
+# The longest and deepest paths can link to each other, and one that's longer is refused.
+deep() { printf "$1/%.0s" $(seq 511); printf %s "$2"; }
+apply "move cows.csv $(deep d xx)"
+apply "move $(deep d xx) $(deep e yy)"
+same "$(cat "site/public/$(deep d xx)")" cows
+"$PROGRAM" audit site > /dev/null
+if apply "move cafes.csv $(deep f xxx)" 2> /dev/null; then echo 'a path was too long'; exit 1; fi
