@@ -114,6 +114,15 @@ test "a disk that couldn't finish a plan refuses it before anything changes" wit
   })
 }
 
+test "an archive on another disk refuses a withdrawal before anything changes" with scenarios {
+  with_site(["x"], () => {
+    write_file("site/oldpaths/withdrawn/earlier", "")
+    main_host().edit_disk(disk => disk.mount("site/oldpaths/withdrawn"))
+    expect try_plan("withdraw x why").stderr.contains("different disk")
+    expect succeed("list site") == "x\t2027-03-01\tcurrent\tx\n"
+  })
+}
+
 // The file is a draft in the folder that moves, a dataset's new edition, or at the destination.
 test "a file that someone saves during a reorganization is never lost" with scenarios {
   with_site(["a/x", "y"], () => {

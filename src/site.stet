@@ -77,7 +77,7 @@ pub fn Site.commit(self, change: Change) -> Work {
   to_do = work_for(change, found)
   staging.prepare(@top, to_do, found)
   {
-    if not change.is_resumed { @top.save(places.pending, change.now.encode()) }
+    if not change.is_resumed { staging.save_pending(@top, change.now.encode()) }
     staging.put_in_place(@top, to_do)
     @top.rename(places.pending, places.register)
     @clear_leftovers(change.now)

@@ -60,6 +60,11 @@ pub fn prepare(top: io.Folder, work: Work, survey: Survey) {
     file_details.make_symlink_below(links, path, tree_paths.link_text(path, target))
   }
 
+  for folder in parents(work.to_archive) {
+    top.make_folders(join(places.withdrawn, folder))
+    check_can_change(top, join(places.withdrawn, folder))
+  }
+
   top.sync_tree(places.staging)
 }
 
@@ -86,6 +91,14 @@ fn check_can_change(top: io.Folder, path: Str) {
   }
 }
 
+// The pending register gets the permissions of the one that it will replace, so that this user's
+// umask doesn't lock colleagues out.
+pub fn save_pending(top: io.Folder, encoded: Str) {
+  draft: Text = "{places.staging}/register.json"
+  top.stage(places.register, encoded, at: draft)
+  top.rename_new(draft, places.pending)
+}
+
 fn stage_file(top: io.Folder, from: Str, staged: Str) {
   file_details.make_hard_link_in(top, join(places.public, from), staged)
 }
@@ -110,7 +123,6 @@ fn stage_notice(top: io.Folder, text: Str, staged: Str) {
 // Each round is durable before the next one relies on it.
 pub fn put_in_place(top: io.Folder, work: Work) {
   top.rename_new(places.staging, places.exchange)
-  for folder in parents(work.to_archive) { top.make_folders(join(places.withdrawn, folder)) }
   for round in Round.all {
     staged = "{places.exchange}/{round.name}"
     paths = round.paths(work)

@@ -15,15 +15,17 @@ chmod 755 site/public
 chmod 2775 site/public/health
 "$PROGRAM" init site > /dev/null
 "$PROGRAM" publish site > /dev/null
+chmod 664 site/oldpaths/register.json
 file_before=$(stat -c '%i %a %y' site/public/health/flu.csv)
 
-# A folder moves whole. Its files are the same files, and a strict umask locks no visitor out.
+# A folder moves whole. Its files are the same files, and a strict umask locks nobody out.
 umask 077
 apply 'move health welfare/health'
 same "$(links)" 'health -> welfare/health'
 same "$(stat -c '%i %a %y' site/public/welfare/health/flu.csv)" "$file_before"
 same "$(stat -c %a site/public/welfare/health)" 2775
-same "$(stat -c %a site/public/welfare)" "$(stat -c %a site/public)"
+same "$(stat -c %a site/public/welfare)" 755
+same "$(stat -c %a site/oldpaths/register.json)" 664
 
 # Its contents scatter, and one is withdrawn.
 apply 'move welfare/health/vets farming' "move welfare/health/$latin1 cafes.csv" \
