@@ -18,3 +18,29 @@
 5. A reorganization never destroys a file, whether it's published, withdrawn or someone's draft.
 6. A plan is carried out whole or not at all. A refused plan and a dry run change nothing.
 7. The audit passes only if every historical path reaches what it should.
+
+## Other rules
+- A path counts as published once it's in the register. A folder's link also exposes files that are
+  added to its target later, but those paths were never announced and may stop working.
+- Only regular files are datasets, hidden ones included. Other people's links and special files are
+  left alone, and the audit lists them as unregistered without failing.
+- An empty folder isn't published, and goes away if a link replaces the folder around it.
+- A path has at most 1,024 bytes, so that any later link fits Linux's limit, and no control character.
+  In a plan it has no slash at either end.
+- Moving a folder to one that exists merges them. A dataset may move back to a path of its own.
+- A plan names things by where they are at that line. A place that a dataset only passes through
+  isn't published, but no other dataset may use it in the same plan.
+- Applying the latest plan again does nothing, unless something has been published since.
+- A folder whose contents moved into a folder above it keeps individual links, since one link would
+  make an endless tree for anyone who mirrors it.
+- A notice stands at the dataset's own path, gives the reason and the date in UTC, and moves with
+  its folder. The file is kept in oldpaths/withdrawn/. A withdrawal is final, so data that comes
+  back needs a new path.
+- Every change also mends links and notices anywhere in the tree. It's refused while a dataset is
+  missing, unless it withdraws that dataset, or while it would displace something unregistered.
+- A file that's saved during a change, at a place that's being swapped out, is kept in
+  oldpaths/rescued/, with a warning.
+- A moved file keeps its owner, mode and times. A new folder takes the permissions of the one that
+  its contents came from, or else of the nearest one above it. Anyone can read a notice.
+- Commands wait for each other. One that writes first finishes any interrupted change, and until
+  then `audit`, `list` and a dry run refuse.
