@@ -82,7 +82,6 @@ fn drop_misleading(edit links: Map<Text, Text>, path: Str, location: Str) {
   claim every folder, target in links { (old links).get(folder) == target }
 
   for at, byte in path.bytes {
-    invariant every folder, target in links { (old links).get(folder) == target }
     invariant every folder, target in links {
       if folder.size < at and path.starts_with(folder + "/") {
         target + path[folder.size..] == location
