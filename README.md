@@ -62,7 +62,8 @@ With 200,000 datasets, a plan took from 4 seconds for one file to 31 for all of 
 - A dry run and an audit write no files.
 
 **Checked on every run:** a register that's read obeys its rules, an interrupted change keeps the
-register's paths, and a file is only deleted if it has another name or is a notice.
+register's paths, and a file that's swapped out of the tree is only deleted if it has another name
+or is a notice.
 
 **Only tested:**
 - Every old path reaches its dataset or notice through at most one link, and a folder that moved
