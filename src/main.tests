@@ -169,3 +169,19 @@ test "a pending change that would forget a path isn't finished" with scenarios {
       == refusal("site/oldpaths/pending.json doesn't follow from the register")
   })
 }
+
+test "a pending change that would undo a withdrawal, or reword its notice, isn't finished"
+    with scenarios {
+  with_site(["a"], () => {
+    stale = read_file("site/oldpaths/register.json") else panic("no register")
+    _ = apply("withdraw a why")
+    saved = read_file("site/oldpaths/register.json") else panic("no register")
+    write_file("site/oldpaths/pending.json", each(stale, saved.replace("why", "because")))
+    expect run_command("repair site")
+      == refusal("site/oldpaths/pending.json doesn't follow from the register")
+
+    remove_file("site/oldpaths/pending.json")
+    expect succeed("list site") == "a\t2027-03-01\twithdrawn\ta\n"
+    expect visit("a") is some(text) and text.ends_with("Reason: why\n")
+  })
+}

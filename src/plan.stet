@@ -54,7 +54,7 @@ fn parse_path(line_number: Int, word: Str) -> Text {
 // Returns the register as it is after all the steps. Each step sees what the earlier ones did, but
 // only the places where datasets end up are published.
 pub fn apply(was: Register, steps: [Step], today: Date) -> Register {
-  claim if succeeds { result.keeps_paths_of(was) }
+  claim if succeeds { result.follows_from(was) }
 
   var draft = copy was
   for step in steps { take_step(edit draft, step, today) }

@@ -73,9 +73,19 @@ pub Absent is Shown {
 
 pub fn Register.new() -> Register { Register {} }
 
-// Whether every path of an earlier register still belongs to the same dataset.
-pub fn Register.keeps_paths_of(self, earlier: Register) -> Bool {
+// Whether this register can take an earlier one's place.
+pub fn Register.follows_from(self, earlier: Register) -> Bool {
+  @keeps_paths_of(earlier) and @keeps_notices_of(earlier)
+}
+
+fn Register.keeps_paths_of(self, earlier: Register) -> Bool {
   every path, publication in earlier.paths { @paths.get(path) == publication }
+}
+
+fn Register.keeps_notices_of(self, earlier: Register) -> Bool {
+  every id, dataset in earlier.datasets {
+    dataset.notice is none or @datasets.get(id)?.notice == dataset.notice
+  }
 }
 
 // Whether `path` was ever published, as a file or as a folder.

@@ -71,7 +71,7 @@ fn work_for(change: Change, found: Survey) -> Work {
 // register decides the change: before that nothing has happened, and after it the next run finishes
 // whatever this one doesn't.
 pub fn Site.commit(self, change: Change) -> Work {
-  proved require change.now.keeps_paths_of(change.was)
+  proved require change.now.follows_from(change.was)
 
   found = survey.of(@top, change)
   to_do = work_for(change, found)
@@ -98,7 +98,7 @@ fn Site.recover(self) {
   // What that run did may not be durable yet, and this one is about to rely on it.
   @top.sync_tree()
   was = @register()
-  if pending is some(now) and not now.keeps_paths_of(was) {
+  if pending is some(now) and not now.follows_from(was) {
     fail refused("{@top.name_of(places.pending)} doesn't follow from the register")
   }
 
