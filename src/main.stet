@@ -16,6 +16,12 @@ claim never uses files except [
   site.Site.commit,
 ]
 
+// No change forgets a path, gives one to another dataset or undoes a withdrawal. That's judged
+// against the register that was read from the disk, whatever a command says that it began with.
+claim before site.Site.commit(_, change) {
+  last site.Site.register returned saved and change.now.follows_from(saved)
+}
+
 // Reorganizes the data tree in SITE/public, and keeps every path that was ever published working.
 type Command =
   | init(site: cli.File)  // start a register

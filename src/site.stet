@@ -41,6 +41,16 @@ pub fn open_to_read(path: Path) -> Site {
 }
 
 pub fn open_to_edit(path: Path) -> Site {
+  // A recovery only clears leftovers away, and finishes a change by an ordinary commit.
+  claim never uses files except [
+    files.read,
+    io.Folder.open_to_edit,
+    io.Folder.lock,
+    io.Folder.sync_tree,
+    leftovers.clear,
+    Site.commit,
+  ]
+
   top = io.Folder.open_to_edit(path)
   lock = top.lock()
   site = Site { top, lock }
@@ -72,6 +82,23 @@ fn work_for(change: Change, found: Survey) -> Work {
 // whatever this one doesn't.
 pub fn Site.commit(self, change: Change) -> Work {
   proved require change.now.follows_from(change.was)
+  claim before staging.save_pending(_, encoded) { encoded == change.now.encode() }
+
+  // The work that's staged and put in place is what was worked out for this change.
+  claim before work.of(planned, _) { identical(planned, change) }
+  claim before staging.prepare(_, staged, _) {
+    last work.of returned planned and identical(planned, staged)
+  }
+
+  claim before staging.put_in_place(_, placed) {
+    last staging.prepare(_, staged, _) returned _ and identical(staged, placed)
+  }
+
+  // The tree isn't touched until the change is decided, and the register is replaced after that.
+  claim before staging.put_in_place(_, _) { change.is_resumed or staging.save_pending returned _ }
+  claim before io.Folder.rename(_, _, to) {
+    to != places.register or staging.put_in_place returned _
+  }
 
   found = survey.of(@top, change)
   to_do = work_for(change, found)
