@@ -1,17 +1,25 @@
 // Years of generated reorganizations, checked after each against a plain model of the spec.
-import server/scenarios
-import ./scenes { listing, publish, succeed, try_plan, visit, with_site }
+import server/scenarios { read_file, run_command, write_file }
+import ./scenes { listing, publish, succeed, visit, with_site }
 
 // With few names, moves often meet each other's old paths.
 type Name = a | b | c
 type Place = List<Name> where 1 <= it.size <= 3
 
-// A number picks one of the files and folders that exist at the time.
-type Step = move(u8, Place) | move_back(u8, u8) | withdraw(u8) | publish
+// A number picks one of the files and folders that exist at that line, or of those that ever did.
+type Line = move(u8, Place) | move_back(u8, u8) | move_old(u8, Place) | withdraw(u8)
+type Lines = List<Line> where 1 <= it.size <= 4
+
+// Most long plans have a line that's refused, so `fair_plan` leaves those lines out.
+type Step = plan(Lines) | fair_plan(Lines) | publish
 type History = List<Step> where it.size <= 12
 
 // `paths` starts with the first one, which is also what the file holds.
-data Dataset { paths: List<Text>, location: Text, is_withdrawn: Bool = false }
+data Dataset { paths: List<Text>, location: Text, withdrawal: Withdrawal? = none }
+data Withdrawal { reason: Text, archived_at: Text }
+
+// `outcome` is none if the plan has to be refused.
+data Plan { text: Text, outcome: List<Dataset>? }
 
 fn is_inside(path: Str, folder: Str) -> Bool { path.starts_with(folder + "/") }
 fn is_within(path: Str, place: Str) -> Bool { path == place or is_inside(path, place) }
@@ -29,8 +37,22 @@ fn places(paths: [Text]) -> List<Text> {
 
 fn pick(choices: [Text], number: u8) -> Text { choices[Int(number) % choices.size] }
 
-// Returns false, and changes nothing, if a path would get a second meaning.
-fn move(edit datasets: List<Dataset>, from: Str, to: Str) -> Bool {
+fn current_places(datasets: [Dataset]) -> List<Text> {
+  places(datasets.map(dataset => dataset.location))
+}
+
+fn all_places(datasets: [Dataset]) -> List<Text> {
+  places(datasets.flat_map(dataset => dataset.paths))
+}
+
+fn path_of(place: Place) -> Text { place.map(name => name.name).join("/") }
+
+fn has_second_meaning(datasets: [Dataset]) -> Bool {
+  paths = datasets.flat_map(dataset => dataset.paths)
+  paths.any(path => paths.count(other => is_within(other, path)) > 1)
+}
+
+fn move(datasets: [Dataset], from: Str, to: Str) -> Plan {
   var moved = copy datasets
   for edit dataset in moved {
     if not is_within(dataset.location, from) { continue }
@@ -38,45 +60,75 @@ fn move(edit datasets: List<Dataset>, from: Str, to: Str) -> Bool {
     dataset.paths.push_unique(dataset.location)
   }
 
-  paths = moved.flat_map(dataset => dataset.paths)
-  if paths.any(path => paths.count(other => is_within(other, path)) > 1) { return false }
-  datasets = moved
-  true
+  is_allowed = current_places(datasets).has(from) and not has_second_meaning(moved)
+  Plan { text: "move {from} {to}\n", outcome: if is_allowed { moved } else { none } }
 }
 
-fn withdraw(edit datasets: List<Dataset>, place: Str) -> Bool {
-  var has_changed = false
-  for edit dataset in datasets {
-    if is_within(dataset.location, place) and not dataset.is_withdrawn {
-      (dataset.is_withdrawn, has_changed) = (true, true)
+// A file is archived at the place that it had `before` the plan.
+fn withdraw(datasets: [Dataset], before: [Dataset], place: Str, reason: Str) -> Plan {
+  var changed = copy datasets
+  for id, edit dataset in changed {
+    if is_within(dataset.location, place) and dataset.withdrawal is none {
+      dataset.withdrawal = Withdrawal { reason, archived_at: before[id].location }
     }
   }
 
-  has_changed
+  Plan {
+    text: "withdraw {place} {reason}\n",
+    outcome: if changed != datasets { changed } else { none },
+  }
+}
+
+// `number` makes each plan's text and reasons its own.
+fn write_plan(datasets: [Dataset], lines: Lines, number: Int, is_fair: Bool) -> Plan {
+  var text = "# {number}\n", draft = copy datasets
+  for index, line in lines {
+    (current, ever) = (current_places(draft), all_places(draft))
+    step = match line {
+      :move(from, to) => move(draft, pick(current, from), path_of(to))
+      :move_back(from, to) => move(draft, pick(current, from), pick(ever, to))
+      :move_old(from, to) => move(draft, pick(ever, from), path_of(to))
+      :withdraw(place) => withdraw(draft, datasets, pick(current, place), "why-{number}-{index}")
+    }
+
+    if step.outcome is none and is_fair { continue }
+    text.add(step.text)
+    draft = step.outcome else return Plan { text, outcome: none }
+  }
+
+  // A place that a dataset only passed through isn't published.
+  for id, edit dataset in draft {
+    dataset.paths = datasets[id].paths
+    dataset.paths.push_unique(dataset.location)
+  }
+
+  Plan { text, outcome: draft }
+}
+
+fn site_state() -> (List<Text>, Text?) { (listing(""), read_file("site/oldpaths/register.json")) }
+
+fn carry_out(edit datasets: List<Dataset>, plan: Plan) {
+  exit_code = if plan.outcome is none { 1 } else { 0 }
+  before = site_state()
+  write_file("plan", plan.text)
+  expect run_command("apply site plan --dry-run").exit_code == exit_code
+  expect site_state() == before
+
+  expect run_command("apply site plan").exit_code == exit_code
+  if plan.outcome is some(outcome) { datasets = outcome } else { expect site_state() == before }
 }
 
 fn take_step(edit datasets: List<Dataset>, number: Int, step: Step) {
-  current = places(datasets.map(dataset => dataset.location))
-  (from, to) = match step {
+  match step {
+    :plan(lines) => carry_out(edit datasets, write_plan(datasets, lines, number, is_fair: false))
+    :fair_plan(lines) =>
+      carry_out(edit datasets, write_plan(datasets, lines, number, is_fair: true))
     :publish => {
       path: Text = "new{number}/a"
       publish([path])
-      return datasets.push(Dataset { paths: [path], location: path })
+      datasets.push(Dataset { paths: [path], location: path })
     }
-    :withdraw(choice) => {
-      place = pick(current, choice)
-      return expect_outcome("withdraw {place} why # {number}", withdraw(edit datasets, place))
-    }
-    :move(choice, place) => (pick(current, choice), place.map(name => name.name).join("/"))
-    :move_back(choice, old_place) =>
-      (pick(current, choice), pick(places(datasets.flat_map(dataset => dataset.paths)), old_place))
   }
-
-  expect_outcome("move {from} {to} # {number}", move(edit datasets, from, to))
-}
-
-fn expect_outcome(plan: Str, is_allowed: Bool) {
-  expect try_plan(plan).exit_code == if is_allowed { 0 } else { 1 }
 }
 
 // Whether all that was ever in `folder` is now in `target`, under the same names.
@@ -113,8 +165,11 @@ fn expect_rules_hold(datasets: [Dataset]) {
 
   for dataset in datasets {
     for path in dataset.paths {
-      if dataset.is_withdrawn {
-        expect visit(path) is some(text) and text.starts_with("This dataset has been withdrawn.")
+      if dataset.withdrawal is some(withdrawal) {
+        expect visit(path) is some(text)
+          and text.starts_with("This dataset has been withdrawn.")
+          and text.ends_with("Reason: {withdrawal.reason}\n")
+        expect read_file("site/oldpaths/withdrawn/{withdrawal.archived_at}") == dataset.paths[0]
       } else {
         expect visit(path) == dataset.paths[0]
       }
@@ -132,7 +187,21 @@ fn expect_rules_hold(datasets: [Dataset]) {
     }
   }
 
+  expect succeed("list site") == expected_list(datasets)
   _ = succeed("audit site")
+}
+
+fn expected_list(datasets: [Dataset]) -> Text {
+  var lines = List<Text>()
+  for dataset in datasets {
+    for path in dataset.paths {
+      place = if path == dataset.location { "current" } else { "moved" }
+      status = if dataset.withdrawal is none { place } else { "withdrawn" }
+      lines.push("{path}\t2027-03-01\t{status}\t{dataset.location}\n")
+    }
+  }
+
+  lines.sorted().join("")
 }
 
 test "every path keeps its meaning through any history" (history: History) with scenarios {
