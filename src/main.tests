@@ -1,7 +1,10 @@
 // These tests run the real main on a simulated machine.
 import file_details
 import server/scenarios { CommandResult, read_file, remove_file, run_command, write_file }
-import ./scenes { apply, by_hand, listing, publish, refusal, succeed, try_plan, visit, with_site }
+import ./scenes {
+  apply, by_hand, listing, publish, refusal, save_through_links, succeed, try_plan, visit,
+  with_site,
+}
 
 test "publish registers each new file once" with scenarios {
   with_site(["a/x"], () => {
@@ -183,5 +186,25 @@ test "a pending change that would undo a withdrawal, or reword its notice, isn't
     remove_file("site/oldpaths/pending.json")
     expect succeed("list site") == "a\t2027-03-01\twithdrawn\ta\n"
     expect visit("a") is some(text) and text.ends_with("Reason: why\n")
+  })
+}
+
+test "a file that's saved through a folder's link is published where it really is" with scenarios {
+  with_site(["a/x"], () => {
+    _ = apply("move a b")
+    save_through_links("a/new", "new")
+    expect succeed("publish site") == "publish b/new\npublished 1 dataset\n"
+    expect listing() == ["a -> b", "b/new", "b/x"]
+    expect run_command("list site a/new") == refusal("a/new isn't published")
+  })
+}
+
+test "publishing in a folder that took a link's place brings back the old paths in it"
+    with scenarios {
+  with_site(["a/x"], () => {
+    _ = apply("move a b")
+    by_hand(tree => tree.remove("a"))
+    publish(["a/new"])
+    expect listing() == ["a/new", "a/x -> ../b/x", "b/x"]
   })
 }

@@ -1,6 +1,6 @@
 // Years of generated reorganizations, checked after each against a plain model of the spec.
 import server/scenarios { read_file, run_command, write_file }
-import ./scenes { listing, publish, succeed, visit, with_site }
+import ./scenes { by_hand, listing, save_through_links, succeed, visit, with_site }
 
 // With few names, moves often meet each other's old paths.
 type Name = a | b | c
@@ -11,11 +11,18 @@ type Line = move(u8, Place) | move_back(u8, u8) | move_old(u8, Place) | withdraw
 type Lines = List<Line> where 1 <= it.size <= 4
 
 // Most long plans have a line that's refused, so `fair_plan` leaves those lines out.
-type Step = plan(Lines) | fair_plan(Lines) | publish
+// A new file goes in any folder that ever existed. If there's a link on the way, `publish` follows
+// it, and `publish_over_link` removes it first.
+type Step =
+  | plan(Lines)
+  | fair_plan(Lines)
+  | publish(u8, Place)
+  | publish_over_link(u8, Place)
+  | revise(u8)
+
 type History = List<Step> where it.size <= 12
 
-// `paths` starts with the first one, which is also what the file holds.
-data Dataset { paths: List<Text>, location: Text, withdrawal: Withdrawal? = none }
+data Dataset { paths: List<Text>, location: Text, contents: Text, withdrawal: Withdrawal? = none }
 data Withdrawal { reason: Text, archived_at: Text }
 
 // `outcome` is none if the plan has to be refused.
@@ -118,16 +125,71 @@ fn carry_out(edit datasets: List<Dataset>, plan: Plan) {
   if plan.outcome is some(outcome) { datasets = outcome } else { expect site_state() == before }
 }
 
+// Each file holds its own first path, until it's revised.
+fn new_dataset(path: Str) -> Dataset { Dataset { paths: [path], location: path, contents: path } }
+
+// `place` in the top, or in a folder that was ever published.
+fn below(datasets: [Dataset], folder: u8, place: Place) -> Text {
+  paths = datasets.flat_map(dataset => dataset.paths)
+  folders = all_places(datasets).filter(known => not paths.has(known)).map(known => known + "/")
+  pick(folders + [""], folder) + path_of(place)
+}
+
+fn link_on_way(links: Map<Text, Text>, path: Str) -> Text? {
+  links.keys().first_where(link => is_within(path, link))
+}
+
+fn publish_through_links(edit datasets: List<Dataset>, path: Str) {
+  links = links_on_disk()
+  real_path: Text = if link_on_way(links, path) is some(link) {
+    links[link] + path[link.size..]
+  } else {
+    path
+  }
+
+  added = datasets + [new_dataset(real_path)]
+  if has_second_meaning(added) { return }  // Something is there, so the file can't be made.
+
+  save_through_links(path, real_path)
+  expect succeed("publish site").starts_with("publish {real_path}\n")
+  datasets = added
+}
+
+fn publish_over_link(edit datasets: List<Dataset>, path: Str) {
+  link = link_on_way(links_on_disk(), path) else return publish_through_links(edit datasets, path)
+  by_hand(tree => tree.remove(link))
+  write_file("site/public/{path}", path)
+  added = datasets + [new_dataset(path)]
+  if has_second_meaning(added) {
+    before = site_state()
+    expect run_command("publish site").exit_code == 1 and site_state() == before
+    by_hand(tree => tree.remove_tree(link))
+    _ = succeed("repair site")
+  } else {
+    expect succeed("publish site").starts_with("publish {path}\n")
+    datasets = added
+  }
+}
+
+fn revise(edit datasets: List<Dataset>, place: Str, number: Int) {
+  for edit dataset in datasets {
+    if not is_within(dataset.location, place) or dataset.withdrawal is not none { continue }
+    dataset.contents = "edition {number} of {dataset.paths[0]}"
+    write_file("site/public/{dataset.location}", dataset.contents)
+  }
+
+  _ = succeed("revise site {place}")
+}
+
 fn take_step(edit datasets: List<Dataset>, number: Int, step: Step) {
   match step {
     :plan(lines) => carry_out(edit datasets, write_plan(datasets, lines, number, is_fair: false))
     :fair_plan(lines) =>
       carry_out(edit datasets, write_plan(datasets, lines, number, is_fair: true))
-    :publish => {
-      path: Text = "new{number}/a"
-      publish([path])
-      datasets.push(Dataset { paths: [path], location: path })
-    }
+    :publish(folder, place) => publish_through_links(edit datasets, below(datasets, folder, place))
+    :publish_over_link(folder, place) =>
+      publish_over_link(edit datasets, below(datasets, folder, place))
+    :revise(place) => revise(edit datasets, pick(current_places(datasets), place), number)
   }
 }
 
@@ -169,13 +231,13 @@ fn expect_rules_hold(datasets: [Dataset]) {
         expect visit(path) is some(text)
           and text.starts_with("This dataset has been withdrawn.")
           and text.ends_with("Reason: {withdrawal.reason}\n")
-        expect read_file("site/oldpaths/withdrawn/{withdrawal.archived_at}") == dataset.paths[0]
+        expect read_file("site/oldpaths/withdrawn/{withdrawal.archived_at}") == dataset.contents
       } else {
-        expect visit(path) == dataset.paths[0]
+        expect visit(path) == dataset.contents
       }
 
       // One link is enough to get there.
-      link = links.keys().first_where(link => is_within(path, link)) else continue
+      link = link_on_way(links, path) else continue
       expect links[link] + path[link.size..] == dataset.location
     }
   }
@@ -207,7 +269,7 @@ fn expected_list(datasets: [Dataset]) -> Text {
 test "every path keeps its meaning through any history" (history: History) with scenarios {
   first_paths = ["a/a/a", "a/a/b", "a/b/c", "a/x", "b/y"]
   with_site(first_paths, () => {
-    var datasets = first_paths.map(path => Dataset { paths: [path], location: path })
+    var datasets = first_paths.map(path => new_dataset(path))
     for number, step in history {
       take_step(edit datasets, number, step)
       expect_rules_hold(datasets)

@@ -48,6 +48,15 @@ pub fn visit(path: Str) -> Text? {
   })
 }
 
+// Saves a file as a member of staff would. `write_file` doesn't follow links.
+pub fn save_through_links(path: Str, text: Str) {
+  main_host().run_function(() => {
+    file: Text = "site/public/{path}"
+    io.make_folders(system.any_path(file.cut_last('/').0))
+    io.save(system.any_path(file), text)
+  })
+}
+
 // The files and links below a folder of the site.
 pub fn listing(folder: Str = "public") -> List<Text> {
   main_host().run_function(() => {
