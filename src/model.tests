@@ -3,17 +3,17 @@ import server/scenarios { read_file, run_command, write_file }
 import ./scenes { by_hand, listing, save_through_links, succeed, visit, with_site }
 
 // With few names, moves often meet each other's old paths.
-type Name = a | b | c
-type Place = List<Name> where 1 <= it.size <= 3
+pub type Name = a | b | c
+pub type Place = List<Name> where 1 <= it.size <= 3
 
 // A number picks one of the files and folders that exist at that line, or of those that ever did.
-type Line = move(u8, Place) | move_back(u8, u8) | move_old(u8, Place) | withdraw(u8)
-type Lines = List<Line> where 1 <= it.size <= 4
+pub type Line = move(u8, Place) | move_back(u8, u8) | move_old(u8, Place) | withdraw(u8)
+pub type Lines = List<Line> where 1 <= it.size <= 4
 
 // Most long plans have a line that's refused, so `fair_plan` leaves those lines out.
 // A new file goes in any folder that ever existed. If there's a link on the way, `publish` follows
 // it, and `publish_over_link` removes it first.
-type Step =
+pub type Step =
   | plan(Lines)
   | fair_plan(Lines)
   | publish(u8, Place)
@@ -22,11 +22,11 @@ type Step =
 
 type History = List<Step> where it.size <= 12
 
-data Dataset { paths: List<Text>, location: Text, contents: Text, withdrawal: Withdrawal? = none }
-data Withdrawal { reason: Text, archived_at: Text }
+pub data Dataset { paths: List<Text>, location: Text, contents: Text, withdrawal: Withdrawal? = none }
+pub data Withdrawal { reason: Text, archived_at: Text }
 
 // `outcome` is none if the plan has to be refused.
-data Plan { text: Text, outcome: List<Dataset>? }
+pub data Plan { text: Text, outcome: List<Dataset>? }
 
 fn is_inside(path: Str, folder: Str) -> Bool { path.starts_with(folder + "/") }
 fn is_within(path: Str, place: Str) -> Bool { path == place or is_inside(path, place) }
@@ -42,13 +42,13 @@ fn places(paths: [Text]) -> List<Text> {
   found
 }
 
-fn pick(choices: [Text], number: u8) -> Text { choices[Int(number) % choices.size] }
+pub fn pick(choices: [Text], number: u8) -> Text { choices[Int(number) % choices.size] }
 
 fn current_places(datasets: [Dataset]) -> List<Text> {
   places(datasets.map(dataset => dataset.location))
 }
 
-fn all_places(datasets: [Dataset]) -> List<Text> {
+pub fn all_places(datasets: [Dataset]) -> List<Text> {
   places(datasets.flat_map(dataset => dataset.paths))
 }
 
@@ -87,7 +87,7 @@ fn withdraw(datasets: [Dataset], before: [Dataset], place: Str, reason: Str) -> 
 }
 
 // `number` makes each plan's text and reasons its own.
-fn write_plan(datasets: [Dataset], lines: Lines, number: Int, is_fair: Bool) -> Plan {
+pub fn write_plan(datasets: [Dataset], lines: Lines, number: Int, is_fair: Bool) -> Plan {
   var text = "# {number}\n", draft = copy datasets
   for index, line in lines {
     (current, ever) = (current_places(draft), all_places(draft))
@@ -112,7 +112,7 @@ fn write_plan(datasets: [Dataset], lines: Lines, number: Int, is_fair: Bool) -> 
   Plan { text, outcome: draft }
 }
 
-fn site_state() -> (List<Text>, Text?) { (listing(""), read_file("site/oldpaths/register.json")) }
+pub fn site_state() -> (List<Text>, Text?) { (listing(""), read_file("site/oldpaths/register.json")) }
 
 fn carry_out(edit datasets: List<Dataset>, plan: Plan) {
   exit_code = if plan.outcome is none { 1 } else { 0 }
@@ -135,7 +135,7 @@ fn below(datasets: [Dataset], folder: u8, place: Place) -> Text {
   pick(folders + [""], folder) + path_of(place)
 }
 
-fn link_on_way(links: Map<Text, Text>, path: Str) -> Text? {
+pub fn link_on_way(links: Map<Text, Text>, path: Str) -> Text? {
   links.keys().first_where(link => is_within(path, link))
 }
 
@@ -203,7 +203,7 @@ fn has_moved_whole(datasets: [Dataset], folder: Str, target: Str) -> Bool {
 }
 
 // The tree's links, each with its target as a path from the top.
-fn links_on_disk() -> Map<Text, Text> {
+pub fn links_on_disk() -> Map<Text, Text> {
   var links = Map<Text, Text>()
   for line in listing() {
     (link, some(text)) = line.cut_text(" -> ") else continue
@@ -266,7 +266,8 @@ fn expected_list(datasets: [Dataset]) -> Text {
   lines.sorted().join("")
 }
 
-test "every path keeps its meaning through any history" (history: History) with scenarios {
+// Runs `scene` on a site that has been through `history`. The rules are checked after each step.
+pub fn with_history(history: [Step], scene: fn([Dataset])) {
   first_paths = ["a/a/a", "a/a/b", "a/b/c", "a/x", "b/y"]
   with_site(first_paths, () => {
     var datasets = first_paths.map(path => new_dataset(path))
@@ -274,5 +275,11 @@ test "every path keeps its meaning through any history" (history: History) with 
       take_step(edit datasets, number, step)
       expect_rules_hold(datasets)
     }
+
+    scene(datasets)
   })
+}
+
+test "every path keeps its meaning through any history" (history: History) with scenarios {
+  with_history(history, _ => {})
 }
