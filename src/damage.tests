@@ -1,9 +1,12 @@
 // Generated trees that someone has damaged by hand, at drawn places.
 import file_details
 import io
-import server/scenarios { run_command }
-import ./model { Dataset, Step, all_places, link_on_way, links_on_disk, pick, with_history }
-import ./scenes { by_hand, listing, visit }
+import server/scenarios { run_command, write_file }
+import ./model {
+  Dataset, Lines, Plan, Step, all_places, link_on_way, links_on_disk, pick, site_state,
+  with_history, write_plan,
+}
+import ./scenes { by_hand, listing, read_in_site, visit }
 import ./tree_paths { link_text }
 
 type History = List<Step> where it.size <= 5
@@ -63,6 +66,11 @@ fn do_damage(datasets: [Dataset], damages: Damages) {
   by_hand(tree => for number, drawn in damages { damage(tree, datasets, number, drawn) })
 }
 
+// What a regular file holds, if there's one at `path` and it's behind no link.
+fn file_at(path: Str) -> Text? {
+  if listing().has(path) { visit(path) } else { none }
+}
+
 // The paths that don't show their dataset's `contents`, at its location and through one link at
 // most.
 fn broken_paths(datasets: [Dataset], contents: [Text?]) -> List<Text> {
@@ -96,5 +104,64 @@ test "the audit names exactly the paths that damage has broken" (history: Histor
       result.stdout.lines().filter_map(line => Text((try line.strip_prefix("broken ")).cut(':').0))
     expect named.sorted() == broken
     expect result.exit_code == if broken.is_empty() { 0 } else { 1 }
+  })
+}
+
+// All that's in the tree except for folders, and for links at published places, which can be
+// mended.
+fn unmendable(datasets: [Dataset]) -> List<(Text, Text?)> {
+  names = listing().map(line => Text(line.cut_text(" -> ").0))
+  (links, published) = (links_on_disk(), all_places(datasets))
+  names
+    .filter(name => not (links.has(name) and published.has(name)))
+    .map(name => (name, file_at(name)))
+}
+
+// What every file of the site holds, apart from the register and notices.
+fn data_on_disk() -> Set<Text> {
+  files = listing("").filter(line => not line.contains(" -> ") and line != "oldpaths/register.json")
+  Set.of(files.filter_map(file => read_in_site(file)).filter(text => not is_notice(text)))
+}
+
+fn is_notice(text: Str) -> Bool { text.starts_with("This dataset has been withdrawn.") }
+
+// With no `lines`, the change is a repair.
+test "a change to a damaged tree destroys no file, and mends every path or changes nothing" (
+  history: History,
+  damages: Damages,
+  lines: Lines?,
+) with scenarios {
+  with_history(history, datasets => {
+    plan = if lines is some(drawn) {
+      write_plan(datasets, drawn, history.size, is_fair: true)
+    } else {
+      Plan { text: "", outcome: datasets }
+    }
+
+    outcome = plan.outcome else panic("a fair plan is allowed")
+    intact = unmendable(datasets)
+    do_damage(datasets, damages)
+    (before, kept) = (site_state(), data_on_disk())
+    editions = datasets.map(dataset => file_at(dataset.location))
+
+    write_file("plan", plan.text)
+    result = run_command(if lines is none { "repair site" } else { "apply site plan" })
+    expect data_on_disk() == kept
+    if result.exit_code != 0 {
+      expect result.exit_code == 1 and site_state() == before
+      expect unmendable(datasets) != intact
+      expect result.stderr.lines()
+        .all(line => line.contains("is in the way") or line.contains("is missing"))
+      return
+    }
+
+    contents = List.filled_by(outcome.size, id => {
+      withdrawal = outcome[id].withdrawal else return editions[id]
+      notice = file_at(outcome[id].location)
+      expect notice is some(text) and text.ends_with("Reason: {withdrawal.reason}\n")
+      notice
+    })
+
+    expect broken_paths(outcome, contents).is_empty()
   })
 }

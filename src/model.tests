@@ -22,7 +22,13 @@ pub type Step =
 
 type History = List<Step> where it.size <= 12
 
-pub data Dataset { paths: List<Text>, location: Text, contents: Text, withdrawal: Withdrawal? = none }
+pub data Dataset {
+  paths: List<Text>,
+  location: Text,
+  contents: Text,
+  withdrawal: Withdrawal? = none,
+}
+
 pub data Withdrawal { reason: Text, archived_at: Text }
 
 // `outcome` is none if the plan has to be refused.
@@ -112,7 +118,9 @@ pub fn write_plan(datasets: [Dataset], lines: Lines, number: Int, is_fair: Bool)
   Plan { text, outcome: draft }
 }
 
-pub fn site_state() -> (List<Text>, Text?) { (listing(""), read_file("site/oldpaths/register.json")) }
+pub fn site_state() -> (List<Text>, Text?) {
+  (listing(""), read_file("site/oldpaths/register.json"))
+}
 
 fn carry_out(edit datasets: List<Dataset>, plan: Plan) {
   exit_code = if plan.outcome is none { 1 } else { 0 }

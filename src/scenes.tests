@@ -41,9 +41,12 @@ pub fn apply(plan_text: Str) -> Text {
 }
 
 // What a visitor to the site gets, as the system follows the links.
-pub fn visit(path: Str) -> Text? {
+pub fn visit(path: Str) -> Text? { read_in_site("public/{path}") }
+
+// `read_file` follows no link, and sees only one name of a file that has several.
+pub fn read_in_site(path: Str) -> Text? {
   main_host().run_function(() => {
-    file = system.any_path("site/public/{path}")
+    file = system.any_path("site/{path}")
     if io.stat(file) is none { none } else { io.read_text(file) }
   })
 }
