@@ -6,7 +6,9 @@ import system
 import server/scenarios {
   check_all_or_nothing, check_concurrent, main_host, read_file, run_command, write_file,
 }
-import ./scenes { apply, by_hand, listing, succeed, try_plan, visit, with_site }
+import ./contents
+import ./main
+import ./scenes { apply, by_hand, listing, refusal, succeed, try_plan, visit, with_site }
 
 // The plan expands two links, collapses a folder, moves a file back, and withdraws one as it moves.
 fn with_plan_ready(scene: fn()) {
@@ -146,5 +148,73 @@ test "a file that someone saves during a reorganization is never lost" with scen
       expect listing("")
         .any(file => not file.contains(" -> ") and read_file("site/{file}") == "precious")
     }
+  })
+}
+
+fn expect_init_can_be_repeated(has_tree: Bool, replay: Str = "") {
+  scenarios.run(main.main, autostart: false, () => {
+    if has_tree { write_file("site/public/a", "a") }
+    first = simulate(replay: replay, () => run_command("init site"))
+    if first.exit_code != 0 {
+      again = run_command("init site")
+      expect again.exit_code == 0 or again == refusal("site already has a register")
+    }
+
+    if not has_tree { write_file("site/public/a", "a") }
+    _ = succeed("publish site")
+    main_host().power_loss()
+    expect succeed("list site") == "a\t2027-03-01\tcurrent\ta\n" and visit("a") == "a"
+    expect listing("oldpaths") == ["register.json"]
+  })
+}
+
+test "a site that's started under any fault can be started again, and then lasts" with scenarios {
+  expect_init_can_be_repeated(has_tree: each(false, true))
+}
+
+test "a register that init says is there survives a power cut" with scenarios {
+  expect_init_can_be_repeated(
+    has_tree: false,
+    replay: "error(Disk.sync_yielding, 5, failed(other)), late_power_loss(after_failed_sync, 1)",
+  )
+}
+
+test "publish is all or nothing" with scenarios {
+  with_site(["a/x"], () => {
+    _ = apply("move a b")
+    by_hand(tree => tree.remove("a"))
+    write_file("site/public/a/new", "new")
+    write_file("site/public/c/d/new", "new too")
+    check_all_or_nothing("publish site", reads: ["repair site", "list site"])
+  })
+}
+
+test "revise is all or nothing" with scenarios {
+  with_site(["a/x", "a/y"], () => {
+    _ = apply("move a b")
+    write_file("site/public/b/x", "new")
+    write_file("site/public/b/y", "new too")
+    check_all_or_nothing("revise site b", reads: ["repair site", "audit site"])
+  })
+}
+
+test "what publish or revise has accepted survives a power cut, though it was never synced"
+    with scenarios {
+  with_site(["a/x"], () => {
+    (path, command) = each(("b/c/new", "publish site"), ("a/x", "revise site a"))
+    by_hand(tree => {
+      tree.make_folders("b/c", durable: false)
+      tree.save(path, "unsynced", durable: false)
+    })
+
+    result = simulate(only: [:power_loss], () => run_command(command))
+    main_host().power_loss()
+    expect run_command("repair site").exit_code == 0
+
+    // The file may be lost, but only if the register hasn't accepted it.
+    saved = read_file("site/oldpaths/register.json") else panic("no register")
+    is_accepted = saved.contains(contents.fingerprint_of_bytes("unsynced"))
+    if result.exit_code == 0 { expect is_accepted }
+    if is_accepted { expect visit(path) == "unsynced" }
   })
 }

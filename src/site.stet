@@ -22,7 +22,12 @@ pub type Site { pub readonly top: io.Folder, lock: io.Lock }
 pub fn create(path: Path) {
   top = io.Folder.open_or_create(path)
   _lock = top.lock()
-  if top.exists(places.register) { fail refused("{top.name} already has a register") }
+  if top.exists(places.register) {
+    // The run that saved it may have been cut short, and the user is about to rely on it.
+    top.sync(places.records)
+    fail refused("{top.name} already has a register")
+  }
+
   top.make_folders(places.public)
   top.make_folders(places.records)
   top.save_new(places.register, Register.new().encode())
