@@ -60,12 +60,23 @@ test "old paths work after any fault, and the plan is applied whole or not at al
   })
 }
 
+// One simulation has too few runs for every fault, so each of two leaves a kind to the other.
+fn check_plan_is_all_or_nothing(except: sim.FaultKind) {
+  with_plan_ready(() => {
+    check_all_or_nothing("apply site plan", reads: ["repair site", "list site"], except: [except])
+  })
+}
+
 test "a plan that's run again after a fault is finished, even if that run fails too"
     with scenarios {
   set_time_limit(300s)
-  with_plan_ready(() => check_all_or_nothing("apply site plan", reads: [
-    "repair site", "list site",
-  ]))
+  check_plan_is_all_or_nothing(except: :torn_power_loss)
+}
+
+test "a plan that's run again after a power cut is finished, even if writes were torn"
+    with scenarios {
+  set_time_limit(300s)
+  check_plan_is_all_or_nothing(except: :error)
 }
 
 test "old paths work at every moment of a reorganization" with scenarios {
