@@ -226,7 +226,7 @@ pub fn links_on_disk() -> Map<Text, Text> {
   links
 }
 
-fn expect_rules_hold(datasets: [Dataset]) {
+pub fn expect_rules_hold(datasets: [Dataset]) {
   links = links_on_disk()
   locations = datasets.map(dataset => dataset.location)
   paths = datasets.flat_map(dataset => dataset.paths)
