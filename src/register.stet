@@ -1,7 +1,7 @@
 // The register of every path that was ever published, and of the dataset that each belongs to.
 import json { Json }
 import time { Date }
-import ./tree_paths { folders_above, parent }
+import ./tree_paths { folders_above, is_inside, is_within, parent }
 
 // A dataset is one file. Once it's withdrawn, its notice stands at its location, and moves as the
 // file would have.
@@ -25,6 +25,11 @@ pub type Register {
   claim every _, publication in @paths { publication.dataset < @datasets.size }
   // A dataset is always at one of its own paths, so never at one that another has had.
   claim every id, dataset in @datasets { @paths.get(dataset.location)?.dataset == id }
+  // A file's path is never a folder's.
+  claim are_apart(@folders, @paths)
+  // The index has every path, and lists each entry in its own folder.
+  claim is_tree(@folders)
+  claim every path, _ in @paths { not path.is_empty() and is_listed(@folders, path) }
   // No path is ever forgotten, or given to another dataset.
   claim every method {
     every path, publication in old @paths { @paths.get(path) == publication }
@@ -36,10 +41,49 @@ pub type Register {
     }
   }
 
-Register is Json {
-  is_saved = true
-  skip folders
+spec fn are_apart(folders: Map<Text, List<Text>>, paths: Map<Text, Publication>) -> Bool {
+  every folder, _ in folders { folder.is_empty() or not paths.has(folder) }
 }
+
+spec fn is_tree(folders: Map<Text, List<Text>>) -> Bool {
+  every folder, children in folders {
+    (folder.is_empty() or is_listed(folders, folder))
+      and every child in children { not child.is_empty() and parent(child) == folder }
+  }
+}
+
+spec fn is_listed(folders: Map<Text, List<Text>>, path: Str) -> Bool {
+  folders.get(parent(path)) is some(children) and children.has(path)
+}
+
+// From any folder above a listed path, the index leads on toward it.
+proof fn index_leads_down(folders: Map<Text, List<Text>>, folder: Str, path: Str) {
+  require is_tree(folders), is_listed(folders, path), not path.is_empty()
+  require folder.is_empty() or is_inside(path, folder)
+  claim folders.get(folder) is some(children) and any child in children { is_within(path, child) }
+  decreases path.size
+
+  if parent(path) != folder { index_leads_down(folders, folder, parent(path)) }
+}
+
+// No published path is inside another, so a file never has to be a folder too.
+pub proof fn is_never_nested(register: Register, path: Str, other: Str) {
+  require register.paths.has(path), register.paths.has(other)
+  claim not is_inside(path, other)
+
+  if is_inside(path, other) { index_leads_down(register.folders, other, path) }
+}
+
+// A register without its index. The claims are tested as it's read.
+type Saved {
+  datasets: List<Dataset> = [],
+  paths: Map<Text, Publication> = Map(),
+  last_plan: Text? = none,
+}
+  claim every _, publication in @paths { publication.dataset < @datasets.size }
+  claim every id, dataset in @datasets { @paths.get(dataset.location)?.dataset == id }
+
+Saved is Json { is_saved = true }
 
 // Why a path can't be given to a dataset.
 pub type Clash =
@@ -180,6 +224,18 @@ pub fn Register.withdraw(edit self, id: Size, notice: Str) {
 // Indexes a new path. It fails, and changes nothing, if a file there couldn't stand beside the
 // paths that are already published.
 fn add_to_folders(edit folders: Map<Text, List<Text>>, paths: Map<Text, Publication>, path: Str) {
+  proved require is_tree(folders) and are_apart(folders, paths)
+  claim is_tree(folders) and are_apart(folders, paths)
+  claim every known: Text {
+    if is_listed(old folders, known) { is_listed(folders, known) }
+  }
+
+  claim if succeeds {
+    not path.is_empty() and is_listed(folders, path) and not folders.has(path)
+  }
+
+  claim if fails { identical(folders, old folders) }
+
   if not tree_paths.is_valid(path) { fail Clash.invalid(path) }
   if folders.has(path) { fail Clash.was_folder(path) }
   if folders_above(path).first_where(folder => paths.has(folder)) is some(above) {
@@ -188,19 +244,37 @@ fn add_to_folders(edit folders: Map<Text, List<Text>>, paths: Map<Text, Publicat
 
   var child = path
   while not child.is_empty() {
+    invariant child == path
+      or (is_listed(folders, path) and (child.is_empty() or is_inside(path, child)))
+    invariant are_apart(folders, paths) and not folders.has(path)
+    invariant every known: Text {
+      if is_listed(old folders, known) { is_listed(folders, known) }
+    }
+
+    invariant every folder, _ in folders {
+      folder.is_empty() or folder == child or is_listed(folders, folder)
+    }
+
+    invariant every folder, children in folders {
+      every listed in children { not listed.is_empty() and parent(listed) == folder }
+    }
+
     folder = parent(child)
-    is_listed = folders.has(folder)
+    is_known = folders.has(folder)
     folders.get_or_insert(folder, []).push(child)
-    if is_listed { break }
+    if is_known { break }
     child = folder
   }
 }
 
-pub fn Register.encode(self) -> Text { json.encode(self) + "\n" }
+pub fn Register.encode(self) -> Text {
+  json.encode(Saved { datasets: @datasets, paths: @paths, last_plan: @last_plan }) + "\n"
+}
 
 // Fails on a register that breaks any of the rules above, as one that was edited by hand may.
 pub fn decode(saved: [u8]) -> Register {
-  var register = json.decode_saved<Register>(saved)
-  for path, _ in register.paths { add_to_folders(edit register.folders, register.paths, path) }
-  register
+  Saved { datasets, paths, last_plan } = json.decode_saved<Saved>(saved)
+  var folders = Map<Text, List<Text>>()
+  for path, _ in paths { add_to_folders(edit folders, paths, path) }
+  Register { datasets, paths, last_plan, folders }
 }

@@ -10,7 +10,14 @@ const max_path_bytes = 1024
 pub const path_rule = "a path has at most {max_path_bytes} bytes and no control character, and "
   + "no name in it is empty, . or .., or over {max_name_bytes} bytes"
 
+// The claims use these two, and not the functions below, so that a slip in one can't be in both.
+pub spec fn is_inside(path: Str, folder: Str) -> Bool { path.starts_with(folder + "/") }
+
+pub spec fn is_within(path: Str, place: Str) -> Bool { path == place or is_inside(path, place) }
+
 pub fn is_valid(path: Str) -> Bool {
+  claim if result { not path.is_empty() }
+
   system.raw_name_bytes(path).size <= max_path_bytes
     and path.bytes.all(byte => byte >= ' ' and byte != 0x7f)
     and path.split('/').all(name => is_valid_name(name))
@@ -21,12 +28,25 @@ fn is_valid_name(name: Str) -> Bool {
 }
 
 pub fn parent(path: Str) -> Str {
+  claim path.is_empty() or result.size < path.size
+  claim result.is_empty() or is_inside(path, result)
+  claim every at in result.size + 1..path.size { path[at] != '/' }
+
   (folder, name) = path.cut_last('/')
   if name is none { "" } else { folder }
 }
 
 // The folders that lead to `path`, outermost first, and without the top.
 pub fn folders_above(path: Str) -> List<Str> {
+  claim every folder in result { is_inside(path, folder) }
+  claim every folder: Text {
+    if is_inside(path, folder) { result.has(folder) }
+  }
+
+  claim every j in 0..result.size {
+    every i in 0..j { result[i].size < result[j].size }
+  }
+
   var folders = List<Str>()
   for at, byte in path.bytes {
     if byte == '/' { folders.push(path[..at]) }
@@ -46,6 +66,8 @@ pub fn holding_folders(paths: [Text]) -> List<Text> {
 }
 
 pub fn is_below(path: Str, folder: Str) -> Bool {
+  claim result == is_inside(path, folder)
+
   path.starts_with(folder) and path.get(folder.size) == '/'
 }
 
