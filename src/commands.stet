@@ -69,6 +69,15 @@ pub fn apply(path: Path, plan_file: Path, is_dry_run: Bool) {
     site.open_to_edit never called and site.Site.commit never called
   }
 
+  // What's committed is what the plan gave, unless it finishes an earlier run's change.
+  claim before site.Site.commit(_, change) {
+    change.is_resumed
+      or (last plan.apply(from, _, _) returned planned
+        and identical(from, change.was)
+        and planned.datasets == change.now.datasets
+        and identical(planned.paths, change.now.paths))
+  }
+
   plan_text = system.decode_file_name(io.read(plan_file))
   opened = if is_dry_run { site.open_to_read(path) } else { site.open_to_edit(path) }
   was = opened.register()

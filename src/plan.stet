@@ -4,8 +4,8 @@
 //     withdraw tax/2019.csv "Replaced by the corrected tax/2019-v2.csv"
 import shlex
 import time { Date }
-import ./register { Register }
-import ./tree_paths
+import ./register { Dataset, Register }
+import ./tree_paths { is_covered }
 
 pub type Action = move(to: Text) | withdraw(reason: Text)
 pub data Step { line_number: Int, path: Text, action: Action }
@@ -56,31 +56,147 @@ fn parse_path(line_number: Int, word: Str) -> Text {
 pub fn apply(was: Register, steps: [Step], today: Date) -> Register {
   claim if succeeds { result.follows_from(was) }
 
+  // Each dataset ends up where the steps send it, and is withdrawn only if one of them says so.
+  claim if succeeds { is_outcome(was.datasets, steps, result.datasets) }
+
+  // A dataset that the plan doesn't name is left alone.
+  claim if succeeds {
+    every id, dataset in was.datasets {
+      if every step in steps { not is_covered(dataset.location, step.path) } {
+        result.datasets[id] == dataset
+      }
+    }
+  }
+
+  // The only new paths are the places where datasets end up.
+  claim if succeeds {
+    every path, publication in result.paths {
+      was.paths.has(path) or result.datasets[publication.dataset].location == path
+    }
+  }
+
   var draft = copy was
-  for step in steps { take_step(edit draft, step, today) }
+  for done, step in steps {
+    invariant is_outcome(was.datasets, steps[..done], draft.datasets)
+    invariant every id, dataset in was.datasets {
+      if every earlier in steps[..done] { not is_covered(dataset.location, earlier.path) } {
+        draft.datasets[id] == dataset
+      }
+    }
+
+    take_step(edit draft, step, today)
+  }
 
   var now = copy was
   for id, dataset in draft.datasets {
+    invariant now.datasets.size == was.datasets.size and now.follows_from(was)
+    invariant every other in 0..now.datasets.size {
+      now.datasets[other] == if other < id { draft.datasets[other] } else { was.datasets[other] }
+    }
+
+    invariant every path, publication in now.paths {
+      was.paths.has(path)
+        or (publication.dataset < id and now.datasets[publication.dataset].location == path)
+    }
+
+    prove now.datasets[id] == was.datasets[id]
+    prove was.datasets[id].notice is none or dataset.notice == was.datasets[id].notice
     now.relocate(id, dataset.location, today) catch _ { panic("the draft accepted this path") }
     if dataset.notice is some(notice) { now.withdraw(id, notice) }
+    prove now.datasets[id] == dataset
   }
 
   now
 }
 
+spec fn is_outcome(was: [Dataset], steps: [Step], now: [Dataset]) -> Bool {
+  now.size == was.size and every id, dataset in was {
+    becomes(
+      dataset,
+      now[id],
+      location_after(dataset.location, steps),
+      is_withdrawn_by(dataset.location, steps),
+    )
+  }
+}
+
+// A dataset keeps its contents and any notice that it had.
+spec fn becomes(was: Dataset, now: Dataset, location: [u8], is_withdrawn: Bool) -> Bool {
+  has_right_notice = if was.notice is none {
+    (now.notice is not none) == is_withdrawn
+  } else {
+    now.notice == was.notice
+  }
+
+  now.location == location and now.sha256 == was.sha256 and has_right_notice
+}
+
+spec fn location_after(location: [u8], steps: [Step]) -> [u8] {
+  last = steps.last() else return location
+  last.sends(location_after(location, steps[..steps.size - 1]))
+}
+
+spec fn is_withdrawn_by(location: [u8], steps: [Step]) -> Bool {
+  last = steps.last() else return false
+  earlier = steps[..steps.size - 1]
+  is_withdrawn_by(location, earlier) or last.withdraws(location_after(location, earlier))
+}
+
+spec fn Step.sends(self, location: [u8]) -> [u8] {
+  if @action is :move(to) and is_covered(location, @path) {
+    to + location[@path.size..]
+  } else {
+    location
+  }
+}
+
+spec fn Step.withdraws(self, location: [u8]) -> Bool {
+  @action is :withdraw(_) and is_covered(location, @path)
+}
+
 fn take_step(edit draft: Register, step: Step, today: Date) {
+  spec was = old draft.datasets
+  claim if succeeds { draft.datasets.size == was.size }
+  claim if succeeds {
+    every id, dataset in was {
+      becomes(
+        dataset,
+        draft.datasets[id],
+        step.sends(dataset.location),
+        step.withdraws(dataset.location),
+      )
+    }
+  }
+
   ids = draft.datasets_within(step.path) catch absent { fail step.refused("{absent}") }
   match step.action {
-    :move(to) => for id in ids {
-      new_path = to + draft.datasets[id].location[step.path.size..]
-      draft.relocate(id, new_path, today) catch clash { fail step.refused("{clash}") }
+    :move(to) => {
+      new_paths = ids.map(id => to + draft.datasets[id].location[step.path.size..])
+      for done, id in ids {
+        invariant draft.datasets.size == was.size
+        invariant every other, dataset in was {
+          if ids[..done].has(other) {
+            becomes(dataset, draft.datasets[other], step.sends(dataset.location), false)
+          } else {
+            draft.datasets[other] == dataset
+          }
+        }
+
+        prove new_paths[done] == step.sends(was[id].location)
+        draft.relocate(id, new_paths[done], today) catch clash { fail step.refused("{clash}") }
+      }
     }
     :withdraw(reason) => {
       if ids.all(id => draft.datasets[id].notice is not none) {
         fail step.refused("{step.path} is already withdrawn")
       }
 
-      for id in ids {
+      for done, id in ids {
+        invariant draft.datasets.size == was.size
+        invariant every other, dataset in was {
+          becomes(dataset, draft.datasets[other], dataset.location, ids[..done].has(other))
+        }
+
         draft.withdraw(id, notice_text(draft.datasets[id].location, reason, today))
       }
     }

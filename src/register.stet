@@ -1,7 +1,7 @@
 // The register of every path that was ever published, and of the dataset that each belongs to.
 import json { Json }
 import time { Date }
-import ./tree_paths { folders_above, is_inside, is_within, parent }
+import ./tree_paths { folders_above, is_covered, is_inside, is_within, parent }
 
 // A dataset is one file. Once it's withdrawn, its notice stands at its location, and moves as the
 // file would have.
@@ -148,8 +148,30 @@ fn Register.location_of(self, path: Str) -> Str {
 
 // Every published path that's `path` or is below it, leaving out folders.
 pub fn Register.paths_within(self, path: Str) -> List<Text> {
+  claim every published in result { @paths.has(published) and is_covered(published, path) }
+  claim every published, _ in @paths {
+    if is_covered(published, path) { result.has(published) }
+  }
+
   var found = List<Text>(), waiting: List<Text> = [path]
   while waiting.pop() is some(next) {
+    invariant every published in found { @paths.has(published) and is_covered(published, path) }
+    invariant every place in waiting { is_covered(place, path) }
+    invariant every published, _ in @paths {
+      if is_covered(published, path) {
+        found.has(published) or any place in waiting { is_covered(published, place) }
+      }
+    }
+
+    prove every published, _ in @paths {
+      if next.is_empty() or is_inside(published, next) {
+        @folders.get(next) is some(children)
+          and any child in children { is_within(published, child) }
+      }
+    } by {
+      index_leads_down(@folders, next, published)
+    }
+
     if @folders.get(next) is some(children) {
       waiting.extend(children)
     } else if @paths.has(next) {
@@ -163,6 +185,20 @@ pub fn Register.paths_within(self, path: Str) -> List<Text> {
 // The datasets that are now at `path` or below it. It fails on a retired path, since whoever names
 // one has an older tree in mind.
 pub fn Register.datasets_within(self, path: Str) -> List<Size> {
+  claim if succeeds {
+    every id in result {
+      id < @datasets.size and is_covered(@datasets[id].location, path)
+    }
+  }
+
+  claim if succeeds {
+    every id, dataset in @datasets {
+      if is_covered(dataset.location, path) { result.has(id) }
+    }
+  }
+
+  claim succeeds == any dataset in @datasets { is_covered(dataset.location, path) }
+
   paths = @paths_within(path)
   first = paths.first() else fail Absent.unpublished(path)
   locations = paths.filter(published => @location_of(published) == published)
@@ -191,7 +227,7 @@ pub fn Register.relocate(edit self, id: Size, path: Str, today: Date) {
   require id < @datasets.size
   claim if (old @paths).get(path) is some(earlier) { succeeds == (earlier.dataset == id) }
   claim if succeeds {
-    @datasets[id] == Dataset { ..(old @datasets)[id], location: path }
+    @datasets == (old @datasets).with_item_at(id, Dataset { ..(old @datasets)[id], location: path })
   }
 
   claim if fails { identical(self, old self) }
@@ -217,6 +253,7 @@ pub fn Register.revise(edit self, id: Size, sha256: Str) {
 pub fn Register.withdraw(edit self, id: Size, notice: Str) {
   require id < @datasets.size
   claim @datasets[id].notice is not none
+  claim every other, dataset in old @datasets { other == id or @datasets[other] == dataset }
 
   if @datasets[id].notice is none { @datasets[id].notice = notice }
 }

@@ -10,10 +10,15 @@ const max_path_bytes = 1024
 pub const path_rule = "a path has at most {max_path_bytes} bytes and no control character, and "
   + "no name in it is empty, . or .., or over {max_name_bytes} bytes"
 
-// The claims use these two, and not the functions below, so that a slip in one can't be in both.
-pub spec fn is_inside(path: Str, folder: Str) -> Bool { path.starts_with(folder + "/") }
+// The claims use these, and not the functions below, so that a slip in one can't be in both.
+pub spec fn is_inside(path: [u8], folder: [u8]) -> Bool { path.starts_with(folder + "/") }
 
-pub spec fn is_within(path: Str, place: Str) -> Bool { path == place or is_inside(path, place) }
+pub spec fn is_within(path: [u8], place: [u8]) -> Bool { path == place or is_inside(path, place) }
+
+// Whether naming `place` names `path`. The top covers everything.
+pub spec fn is_covered(path: [u8], place: [u8]) -> Bool {
+  place.is_empty() or is_within(path, place)
+}
 
 pub fn is_valid(path: Str) -> Bool {
   claim if result { not path.is_empty() }
