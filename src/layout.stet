@@ -1,25 +1,98 @@
 // What the published tree should look like. That depends only on the register, and not on the moves
 // that led to it, which is why links never pile up into chains.
-import ./register { Register }
-import ./tree_paths { folders_above, is_below, parent }
+part layout_proofs
+
+import ./register { Register, is_never_nested }
+import ./tree_paths { folders_above, is_below, is_inside, is_within }
 
 // `dataset` is a file or its notice. A link's target is a path from the top of the tree.
 pub type Entry = folder | dataset | link(target: Text)
 
 // Every entry of the tree, with each folder before what's in it.
 pub fn of(register: Register) -> Map<Text, Entry> {
+  // It's a tree, so nothing is behind a link or inside a file.
+  claim every place, _ in result { has_folders_above(result, place) }
+
+  // Each dataset is at its location, and every other path gets there by one link.
+  claim every dataset in register.datasets { result.get(dataset.location) == :dataset }
+  claim every path, _ in register.paths { reaches(result, path, location_of(register, path)) }
+
+  // A link's target is a real folder or file of that tree, so no link leads to or through another.
+  claim every _, entry in result {
+    if entry is :link(target) { result.get(target) is some(:folder | :dataset) }
+  }
+
   moved = folders_moved_whole(register)
   var entries = Map<Text, Entry>()
-  for path, publication in register.paths {
-    location = register.datasets[publication.dataset].location
-    add_entries(edit entries, moved, path, location)
+  for path, _ in register.paths {
+    invariant is_right_so_far(entries, register, moved)
+    invariant every done, _ in register.paths { _rest.has(done) or has_end(entries, done) }
+
+    add_entries(edit entries, register, moved, path)
+  }
+
+  prove every path, _ in register.paths { reaches(entries, path, location_of(register, path)) } by {
+    path_reaches(entries, register, moved, path)
+  }
+
+  prove every dataset in register.datasets { entries.get(dataset.location) == :dataset } by {
+    location_is_real(entries, register, moved, dataset.location)
+  }
+
+  prove every link, entry in entries {
+    if entry is :link(target) { entries.get(target) is some(:folder | :dataset) }
+  } by {
+    target_is_real(entries, register, moved, link)
   }
 
   entries
 }
 
-fn add_entries(edit entries: Map<Text, Entry>, moved: Map<Text, Text>, path: Str, location: Str) {
-  for folder in folders_above(path) {
+spec fn has_folders_above(entries: Map<Text, Entry>, path: Str) -> Bool {
+  every folder: Text {
+    if is_inside(path, folder) { entries.get(folder) == :folder }
+  }
+}
+
+spec fn reaches(entries: Map<Text, Entry>, path: Str, location: Str) -> Bool {
+  path == location or any link, entry in entries {
+    entry is :link(target) and is_within(path, link) and target + path[link.size..] == location
+  }
+}
+
+spec fn location_of(register: Register, path: Str) -> Text {
+  require register.paths.has(path)
+
+  register.datasets[register.paths[path].dataset].location
+}
+
+spec fn holds_a_path(register: Register, folder: Str) -> Bool {
+  any path, _ in register.paths { is_inside(path, folder) }
+}
+
+fn add_entries(
+  edit entries: Map<Text, Entry>,
+  register: Register,
+  moved: Map<Text, Text>,
+  path: Str,
+) {
+  proved require register.paths.has(path) and is_sound(moved, register)
+  proved require is_right_so_far(entries, register, moved)
+  claim is_right_so_far(entries, register, moved) and has_end(entries, path)
+  claim every place, entry in old entries { entries.get(place) == entry }
+
+  proof stands_apart(register, path)
+  folders = folders_above(path)
+  for depth, folder in folders {
+    invariant is_right_so_far(entries, register, moved)
+    invariant every place, entry in old entries { entries.get(place) == entry }
+    invariant every above in folders[..depth] { entries.get(above) == :folder }
+
+    prove every above: Text {
+      if is_inside(folder, above) { folders[..depth].has(above) }
+    }
+
+    prove has_folders_above(entries, folder)
     if moved.get(folder) is some(target) {
       entries[folder] = :link(target)
       return
@@ -28,6 +101,7 @@ fn add_entries(edit entries: Map<Text, Entry>, moved: Map<Text, Text>, path: Str
     entries[folder] = :folder
   }
 
+  location = register.datasets[register.paths[path].dataset].location
   entries[path] = if path == location { :dataset } else { :link(location) }
 }
 
@@ -44,6 +118,8 @@ fn folders_moved_whole(register: Register) -> Map<Text, Text> {
   claim every path, publication in register.paths {
     is_forwarded(result, path, register.datasets[publication.dataset].location)
   }
+
+  claim has_only_old_folders(result, register)
 
   var moved = likely_targets(register)
   for path, publication in register.paths {
@@ -62,6 +138,8 @@ spec fn is_forwarded(links: Map<Text, Text>, path: Str, location: Str) -> Bool {
 
 // For each folder, where one of its paths says that it went.
 fn likely_targets(register: Register) -> Map<Text, Text> {
+  claim has_only_old_folders(result, register)
+
   var targets = Map<Text, Text>()
   for path, publication in register.paths {
     location = register.datasets[publication.dataset].location
