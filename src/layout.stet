@@ -22,6 +22,11 @@ pub fn of(register: Register) -> Map<Text, Entry> {
     if entry is :link(target) { result.get(target) is some(:folder | :dataset) }
   }
 
+  // A folder that moved whole has one link, at its own place or above it.
+  claim every folder: Text, target: Text {
+    if has_moved_whole(register, folder, target) { has_link_for(result, folder) }
+  }
+
   moved = folders_moved_whole(register)
   var entries = Map<Text, Entry>()
   for path, _ in register.paths {
@@ -45,6 +50,10 @@ pub fn of(register: Register) -> Map<Text, Entry> {
     target_is_real(entries, register, moved, link)
   }
 
+  prove every folder, _ in moved { has_link_for(entries, folder) } by {
+    folder_is_linked(entries, register, moved, folder)
+  }
+
   entries
 }
 
@@ -58,6 +67,20 @@ spec fn reaches(entries: Map<Text, Entry>, path: Str, location: Str) -> Bool {
   path == location or any link, entry in entries {
     entry is :link(target) and is_within(path, link) and target + path[link.size..] == location
   }
+}
+
+spec fn has_link_for(entries: Map<Text, Entry>, folder: Str) -> Bool {
+  any link, entry in entries { entry is :link(_) and is_within(folder, link) }
+}
+
+// Whether all that was ever in `folder` is now in `target`, which isn't above it, under the same
+// names.
+spec fn has_moved_whole(register: Register, folder: Str, target: Str) -> Bool {
+  holds_a_path(register, folder)
+    and not is_within(folder, target)
+    and every path, _ in register.paths {
+      if is_inside(path, folder) { target + path[folder.size..] == location_of(register, path) }
+    }
 }
 
 spec fn location_of(register: Register, path: Str) -> Text {
@@ -108,6 +131,9 @@ fn add_entries(
 // The folder that's to `location` what `folder` is to `path`. For a/b/x in a, now at c/b/x, it's c.
 pub fn counterpart(folder: Str, path: Str, location: Str) -> Str? {
   require is_below(path, folder)
+  claim every target: Text {
+    (result == target) == (target + path[folder.size..] == location)
+  }
 
   location.strip_suffix(path[folder.size..])
 }
@@ -120,9 +146,12 @@ fn folders_moved_whole(register: Register) -> Map<Text, Text> {
   }
 
   claim has_only_old_folders(result, register)
+  claim has_all_that_moved(result, register)
 
   var moved = likely_targets(register)
   for path, publication in register.paths {
+    invariant has_all_that_moved(moved, register)
+
     drop_misleading(edit moved, path, register.datasets[publication.dataset].location)
   }
 
@@ -139,12 +168,33 @@ spec fn is_forwarded(links: Map<Text, Text>, path: Str, location: Str) -> Bool {
 // For each folder, where one of its paths says that it went.
 fn likely_targets(register: Register) -> Map<Text, Text> {
   claim has_only_old_folders(result, register)
+  claim has_all_that_moved(result, register)
 
   var targets = Map<Text, Text>()
   for path, publication in register.paths {
+    invariant every folder: Text, target: Text {
+      if has_moved_whole(register, folder, target)
+          and any done, _ in register.paths { not _rest.has(done) and is_inside(done, folder) } {
+        targets.get(folder) == target
+      }
+    }
+
     location = register.datasets[publication.dataset].location
     if location == path { continue }
-    for folder in folders_above(path) {
+    spec before = targets
+    folders = folders_above(path)
+    for depth, folder in folders {
+      invariant every whole: Text, to: Text {
+        if has_moved_whole(register, whole, to)
+            and (before.get(whole) == to or folders[..depth].has(whole)) {
+          targets.get(whole) == to
+        }
+      }
+
+      prove every to: Text {
+        if has_moved_whole(register, folder, to) { counterpart(folder, path, location) == to }
+      }
+
       target = counterpart(folder, path, location) else continue
 
       // A link to a folder above itself would make an endless tree for anyone who mirrors it.
@@ -158,6 +208,10 @@ fn likely_targets(register: Register) -> Map<Text, Text> {
 fn drop_misleading(edit links: Map<Text, Text>, path: Str, location: Str) {
   claim is_forwarded(links, path, location)
   claim every folder, target in links { (old links).get(folder) == target }
+  claim every folder, target in old links {
+    links.get(folder) == target
+      or (is_inside(path, folder) and target + path[folder.size..] != location)
+  }
 
   for at, byte in path.bytes {
     invariant every folder, target in links {

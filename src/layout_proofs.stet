@@ -11,6 +11,12 @@ spec fn has_only_old_folders(moved: Map<Text, Text>, register: Register) -> Bool
   every folder, target in moved { target != folder and holds_a_path(register, folder) }
 }
 
+spec fn has_all_that_moved(moved: Map<Text, Text>, register: Register) -> Bool {
+  every folder: Text, target: Text {
+    if has_moved_whole(register, folder, target) { moved.get(folder) == target }
+  }
+}
+
 // The entries so far are a tree, and each is the only one that can be at its place.
 spec fn is_right_so_far(
   entries: Map<Text, Entry>,
@@ -108,6 +114,32 @@ proof fn target_is_real(
       if is_inside(path, link) { entries.get(target) == :folder }
     } by {
       prove is_inside(location_of(register, path), target)
+    }
+  }
+}
+
+// A path in the folder ends at a link, which can't be further in, since the folder isn't a real
+// one.
+proof fn folder_is_linked(
+  entries: Map<Text, Entry>,
+  register: Register,
+  moved: Map<Text, Text>,
+  folder: Str,
+) {
+  require is_finished(entries, register, moved), moved.has(folder)
+  claim has_link_for(entries, folder)
+
+  prove every path, _ in register.paths {
+    if is_inside(path, folder) { has_link_for(entries, folder) }
+  } by {
+    stands_apart(register, path)
+    prove has_end(entries, path)
+    prove every place, entry in entries {
+      if is_within(path, place) and entry != :folder {
+        entry is :link(_) and is_within(folder, place)
+      }
+    } by {
+      prove not is_inside(place, folder)
     }
   }
 }
