@@ -57,7 +57,7 @@ pub fn of(register: Register) -> Map<Text, Entry> {
   entries
 }
 
-spec fn has_folders_above(entries: Map<Text, Entry>, path: Str) -> Bool {
+pub spec fn has_folders_above(entries: Map<Text, Entry>, path: Str) -> Bool {
   every folder: Text {
     if is_inside(path, folder) { entries.get(folder) == :folder }
   }

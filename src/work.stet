@@ -8,9 +8,11 @@
 // 2. Links take the place of what's now spare. Each points to something that arrived earlier.
 //
 // Within a round the order doesn't matter, and a later run can pick up from any point.
+part work_proofs
+
 import ./layout
-import ./register { Register }
-import ./tree_paths { folders_above, is_below, parent }
+import ./register { Register, is_never_nested }
+import ./tree_paths { folders_above, is_below, is_inside, is_within, parent }
 
 pub data FileId { device: Int, inode: Int }
 
@@ -51,6 +53,40 @@ data Original { path: Text, file: FileId }
 data Planner { change: read Change, survey: read Survey, originals: List<Original?> }
 
 pub fn of(change: Change, survey: Survey) -> Work {
+  // It makes each of the layout's links that isn't there already, and no other.
+  claim if succeeds {
+    every path, target in result.links { layout.of(change.now).get(path) == :link(target) }
+  }
+
+  claim if succeeds {
+    every path, entry in layout.of(change.now) {
+      if entry is :link(target) {
+        result.links.get(path) == target or survey.has_entry(path, entry)
+      }
+    }
+  }
+
+  // Each dataset arrives at its location, unless a file or a notice is there already.
+  claim if succeeds {
+    every dataset in change.now.datasets {
+      result.parts.has(dataset.location) or survey.has_entry(dataset.location, :dataset)
+    }
+  }
+
+  // A published path only ever gets its own dataset's file or notice.
+  claim if succeeds {
+    every path, part in result.parts { belongs_at(part, path, change) }
+  }
+
+  // It never displaces a file that isn't at a published path, or a folder with one in it.
+  claim if succeeds {
+    every path, found in survey.tree {
+      if found is :file(_) | :special and not change.now.paths.has(path) {
+        not result.displaces(path)
+      }
+    }
+  }
+
   originals = List.filled_by(change.now.datasets.size, id => find_original(change, survey, id))
   planner = Planner { change, survey, originals }
 
@@ -67,7 +103,20 @@ pub fn of(change: Change, survey: Survey) -> Work {
 
   if not missing.is_empty() { fail Blocked { obstacles: missing } }
 
-  for path, entry in layout.of(change.now) {
+  entries = layout.of(change.now)
+  for path, entry in entries {
+    invariant every link, target in work.links { entries.get(link) == :link(target) }
+    invariant every link, done in entries {
+      if not _rest.has(link) and done is :link(target) {
+        work.links.get(link) == target or survey.has_entry(link, done)
+      }
+    }
+
+    invariant every place, part in work.parts { belongs_at(part, place, change) }
+    invariant every place, done in entries {
+      _rest.has(place) or is_seen_to(place, done, change.now, survey, work)
+    }
+
     if planner.is_in_place(path, entry) { continue }
     if entry is :link(target) {
       work.links[path] = target
@@ -76,9 +125,46 @@ pub fn of(change: Change, survey: Survey) -> Work {
     }
   }
 
+  prove every dataset in change.now.datasets {
+    work.parts.has(dataset.location) or survey.has_entry(dataset.location, :dataset)
+  } by {
+    arrives(dataset.location, dataset.location, entries, change.now, survey, work)
+  }
+
   obstacles = planner.in_the_way(work)
   if not obstacles.is_empty() { fail Blocked { obstacles } }
   work
+}
+
+spec fn Survey.has_entry(self, path: Str, entry: layout.Entry) -> Bool {
+  match entry {
+    :folder => @tree.get(path) == :folder
+    :dataset => @tree.get(path) is some(:file(_) | :notice)
+    :link(target) =>
+      @tree.get(path) is some(:link(text)) and text == tree_paths.link_text(path, target)
+  }
+}
+
+spec fn belongs_at(part: Part, path: Str, change: Change) -> Bool {
+  match part {
+    :folder(_) => not change.now.paths.has(path)
+    :file(from) => change.now.paths.get(path) is some(publication)
+      and is_source(from, publication.dataset, change)
+      and change.now.datasets[publication.dataset].notice is none
+    :notice(text) => change.now.dataset_at(path)?.notice == text
+  }
+}
+
+// Whether the file at `path` can be taken for that dataset's own.
+spec fn is_source(path: Str, id: Size, change: Change) -> Bool {
+  change.was.datasets.get(id)?.location == path
+    or (change.now.datasets.get(id)?.location == path
+      and (change.is_resumed or id >= change.was.datasets.size))
+}
+
+spec fn Work.displaces(self, path: Str) -> Bool {
+  (any arrival in @arrivals { is_within(path, arrival) })
+    or any link, _ in @links { is_within(path, link) }
 }
 
 pub fn Change.withdraws(self, id: Size) -> Bool {
@@ -98,6 +184,8 @@ fn Survey.file_at(self, path: Str) -> Original? {
 
 // A file at the new location is only trusted if an earlier run may have put it there.
 fn find_original(change: Change, survey: Survey, id: Size) -> Original? {
+  claim if result is some(original) { is_source(original.path, id, change) }
+
   dataset = change.now.datasets[id]
   first = survey.file_at(change.first_location(id))
   if dataset.notice is not none {
@@ -121,8 +209,23 @@ fn Planner.is_in_place(self, path: Str, entry: layout.Entry) -> Bool {
 }
 
 fn Planner.add_arrival(self, edit work: Work, arrival: Str) {
+  proved require every id, found in @originals {
+    if found is some(original) { is_source(original.path, id, @change) }
+  }
+
+  proved require every path, part in work.parts { belongs_at(part, path, @change) }
+  claim every path, part in work.parts { belongs_at(part, path, @change) }
+  claim identical(work.links, old work.links)
+  claim every path, _ in @change.now.paths {
+    if is_within(path, arrival) or (old work).parts.has(path) { work.parts.has(path) }
+  }
+
   work.arrivals.push(arrival)
   for path in @change.now.paths_within(arrival) {
+    prove every other, _ in @change.now.paths { not is_inside(path, other) } by {
+      is_never_nested(@change.now, path, other)
+    }
+
     id = @change.now.paths[path].dataset
     for folder in folders_above(path) {
       if is_below(arrival, folder) or work.parts.has(folder) { continue }
@@ -180,5 +283,9 @@ pub fn Work.changed_folders(self, survey: Survey) -> List<Text> {
 fn Work.displaced(self) -> Set<Text> { Set.of(@arrivals + @links.keys()) }
 
 fn is_within_any(path: Str, tops: Set<Text>) -> Bool {
+  claim every top in tops {
+    if is_within(path, top) { result }
+  }
+
   tops.has(path) or folders_above(path).any(folder => tops.has(folder))
 }
