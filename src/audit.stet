@@ -24,19 +24,39 @@ pub Fault is Shown {
 
 // The paths that are broken. `tree` is the open folder at `tree_path`.
 pub fn faults(tree_path: Path, tree: io.Folder, register: Register) -> Map<Text, Fault> {
+  // A path is only left out if it was followed and its dataset was read, and both were right.
+  claim every path, publication in register.paths {
+    result.has(path) or has_passed(path, register.datasets[publication.dataset])
+  }
+
   // Each dataset is read once, however many paths it has.
-  of_datasets = register.datasets.map(dataset => {
-    check_contents(tree, dataset) catch e { fault_of(e) }
-  })
+  var of_datasets = List<Fault?>()
+  for done, dataset in register.datasets {
+    invariant of_datasets.size == done
+    invariant every id, fault in of_datasets {
+      fault is not none or check_contents(dataset: register.datasets[id]) returned none
+    }
+
+    of_datasets.push(check_contents(tree, dataset) catch e { fault_of(e) })
+  }
 
   var found = Map<Text, Fault>()
   for path, publication in register.paths {
+    invariant every done, owner in register.paths {
+      _rest.has(done) or found.has(done) or has_passed(done, register.datasets[owner.dataset])
+    }
+
     location = register.datasets[publication.dataset].location
     of_path = check_path(tree_path, tree, path, location) catch e { fault_of(e) }
     if (of_path else of_datasets[publication.dataset]) is some(fault) { found[path] = fault }
   }
 
   found
+}
+
+spec fn has_passed(path: Str, dataset: Dataset) -> Bool {
+  check_path(path: path, location: dataset.location) returned none
+    and check_contents(dataset: dataset) returned none
 }
 
 fn fault_of(error: io.Error) -> Fault {

@@ -116,6 +116,11 @@ fn show(work: Work) {
 
 pub fn audit_site(path: Path) {
   claim never uses files except [files.read, site.open_to_read]
+  claim if succeeds {
+    last site.Site.register returned saved and any audit.faults(_, _, audited) returned found {
+      identical(audited, saved) and found.is_empty()
+    }
+  }
 
   opened = site.open_to_read(path)
   register = opened.register()
