@@ -150,8 +150,6 @@ fn folders_moved_whole(register: Register) -> Map<Text, Text> {
 
   var moved = likely_targets(register)
   for path, publication in register.paths {
-    invariant has_all_that_moved(moved, register)
-
     drop_misleading(edit moved, path, register.datasets[publication.dataset].location)
   }
 

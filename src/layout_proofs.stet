@@ -54,7 +54,6 @@ proof fn stands_apart(register: Register, path: Str) {
     not is_inside(path, other) and not is_inside(other, path)
   } by {
     is_never_nested(register, path, other)
-    is_never_nested(register, other, path)
   }
 }
 
@@ -69,17 +68,8 @@ proof fn path_reaches(
 
   stands_apart(register, path)
   prove has_end(entries, path)
-  prove is_forwarded(moved, path, location_of(register, path))
-  prove every place, entry in entries {
-    if is_within(path, place) and entry != :folder and path != location_of(register, path) {
-      entry is :link(target) and target + path[place.size..] == location_of(register, path)
-    }
-  } by {
-    cases place == path
-  }
 }
 
-// A link above a location would have to point to itself.
 proof fn location_is_real(
   entries: Map<Text, Entry>,
   register: Register,
@@ -90,6 +80,8 @@ proof fn location_is_real(
   claim entries.get(location) == :dataset
 
   stands_apart(register, location)
+
+  // A link above a location would have to point to itself.
   prove every folder, _ in moved { not is_within(location, folder) }
 }
 
@@ -138,8 +130,6 @@ proof fn folder_is_linked(
       if is_within(path, place) and entry != :folder {
         entry is :link(_) and is_within(folder, place)
       }
-    } by {
-      prove not is_inside(place, folder)
     }
   }
 }

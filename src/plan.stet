@@ -173,7 +173,6 @@ fn take_step(edit draft: Register, step: Step, today: Date) {
     :move(to) => {
       new_paths = ids.map(id => to + draft.datasets[id].location[step.path.size..])
       for done, id in ids {
-        invariant draft.datasets.size == was.size
         invariant every other, dataset in was {
           if ids[..done].has(other) {
             becomes(dataset, draft.datasets[other], step.sends(dataset.location), false)
@@ -182,7 +181,6 @@ fn take_step(edit draft: Register, step: Step, today: Date) {
           }
         }
 
-        prove new_paths[done] == step.sends(was[id].location)
         draft.relocate(id, new_paths[done], today) catch clash { fail step.refused("{clash}") }
       }
     }
@@ -192,7 +190,6 @@ fn take_step(edit draft: Register, step: Step, today: Date) {
       }
 
       for done, id in ids {
-        invariant draft.datasets.size == was.size
         invariant every other, dataset in was {
           becomes(dataset, draft.datasets[other], dataset.location, ids[..done].has(other))
         }

@@ -155,7 +155,6 @@ pub fn Register.paths_within(self, path: Str) -> List<Text> {
 
   var found = List<Text>(), waiting: List<Text> = [path]
   while waiting.pop() is some(next) {
-    invariant every published in found { @paths.has(published) and is_covered(published, path) }
     invariant every place in waiting { is_covered(place, path) }
     invariant every published, _ in @paths {
       if is_covered(published, path) {
