@@ -119,6 +119,17 @@ pub fn Register.new() -> Register { Register {} }
 
 // Whether this register can take an earlier one's place.
 pub fn Register.follows_from(self, earlier: Register) -> Bool {
+  // Both a recovery and the claims about commits rely on this, so it has claims of its own.
+  claim if result {
+    every path, publication in earlier.paths { @paths.get(path)?.dataset == publication.dataset }
+  }
+
+  claim if result {
+    every id, dataset in earlier.datasets {
+      if dataset.notice is some(notice) { @datasets.get(id)?.notice == notice }
+    }
+  }
+
   @keeps_paths_of(earlier) and @keeps_notices_of(earlier)
 }
 

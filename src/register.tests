@@ -27,12 +27,12 @@ test "the paths within a folder include retired ones" {
   expect register.paths_within("c").is_empty()
 }
 
-test "a register reads back with its folders" {
+test "a register reads back whole, with its folders" {
   var register = published(["a/x", "a/s/y"])
   register.relocate(0, "b/x", today)
-  again = decode(register.encode())
-  expect again.datasets == register.datasets and again.paths == register.paths
-  expect again.folders == register.folders
+  register.withdraw(1, "gone")
+  register.last_plan = "plan"
+  expect decode(register.encode()) == register
 }
 
 test "a register that breaks its rules isn't read" {
