@@ -18,6 +18,8 @@
 5. A reorganization never destroys a file, whether it's published, withdrawn or someone's draft.
 6. A plan is carried out whole or not at all. A refused plan and a dry run change nothing.
 7. The audit passes only if every historical path reaches what it should.
+8. A withdrawal is final.
+9. A plan leaves alone every dataset that it doesn't name.
 
 ## Other rules
 - A path counts as published once it's in the register. A folder's link also exposes files that are
@@ -34,8 +36,7 @@
 - A folder whose contents moved into a folder above it keeps individual links, since one link would
   make an endless tree for anyone who mirrors it.
 - A notice stands at the dataset's own path, gives the reason and the date in UTC, and moves with
-  its folder. The file is kept in oldpaths/withdrawn/. A withdrawal is final, so data that comes
-  back needs a new path.
+  its folder. The file is kept in oldpaths/withdrawn/. Data that comes back needs a new path.
 - Every change also mends links and notices anywhere in the tree. It's refused while a dataset is
   missing, unless it withdraws that dataset, or while it would displace something unregistered.
 - A file that's saved during a change, at a place that's being swapped out, is kept in
@@ -44,3 +45,7 @@
   its contents came from, or else of the nearest one above it. Anyone can read a notice.
 - Commands wait for each other. One that writes first finishes any interrupted change, and until
   then `audit`, `list` and a dry run refuse.
+- An interrupted change can't be finished while one of its datasets is missing, and nothing can be
+  withdrawn until it is. So put a file at that path first, even an empty one.
+- A pending.json that would forget a path, or undo or reword a withdrawal, is never carried out.
+  Every command refuses until someone removes it.

@@ -52,26 +52,45 @@ With 200,000 datasets, a plan took from 4 seconds for one file to 31 for all of 
 470 MB. An audit of their 600,000 paths took 17 seconds, with tiny files. It reads every dataset once.
 
 ## How sure it is
+The proofs cover what the program decides. What it then does on the disk is only tested.
+
 **Proved:**
-- The register never forgets a path, gives one to another dataset, or undoes a withdrawal, and a
-  dataset's location is always one of its own paths. Every change that a command commits keeps all
-  the paths of the register that it began with.
-- A folder is only chosen for a single link if that link takes every path ever published in it
-  exactly to its own dataset's location. That such folders are found, and that the links on the
-  disk match, is only tested.
+- **The register** never forgets a path, gives one to another dataset, or undoes a withdrawal. A
+  dataset's location is always one of its own paths, and no path is inside another. No change that's
+  committed, by a command or by a recovery, loses a path or a notice of the register that was read.
+  That a saved register reads back the same is only tested.
+- **A plan** that's accepted sends each dataset where its steps say, withdraws just those that they
+  say, leaves every other dataset alone, and publishes only the places where datasets end up.
+  Reading a plan, which plans are refused and the wording of a notice are only tested.
+- **The layout** that a change works from has each dataset at its location, and takes every other
+  published path there by one link. Each link's target is a real folder or file, behind no other
+  link. A folder that moved whole has one link, unless it moved into a folder above it.
+- **The work** that a change plans has each of that layout's links that the tree lacks, and no
+  other. It brings each dataset to its location unless a file is there already, fills a published
+  path only from its own dataset's place or with its notice, and displaces no file at an unpublished
+  path. That same work is staged, and goes into the tree only once the pending register is saved,
+  and before the register is replaced. Looking at the tree, telling a dataset from a stranger's file
+  at a published path, the relative text of a link, and carrying the work out are only tested.
+- **The audit** passes only if each path of the register has passed the check of its link, and each
+  dataset the check of its contents. That those two checks notice damage is only tested.
 - A dry run and an audit write no files.
 
 **Checked on every run:** a register that's read obeys its rules, an interrupted change keeps the
-register's paths, and a file that's swapped out of the tree is only deleted if it has another name
-or is a notice.
+register's paths and notices, and a file that's swapped out of the tree is only deleted if it has
+another name or is a notice.
 
-**Only tested:**
-- Every old path reaches its dataset or notice through at most one link, and a folder that moved
-  whole has one link. Generated histories are compared with a plain model.
-- Old paths work at each step of a change, and after a kill, a power cut or a disk fault, and the
-  plan is then applied whole or not at all. Commands that run at once take turns. These run on a
-  simulated disk, and one kill on a real one.
-- A file that someone saves during a change isn't lost.
-- The audit finds missing, bent and chained links, changed contents and missing notices.
+**Only tested,** on a simulated disk, apart from the scripts in test/, which include one kill:
+- On the disk, every old path reaches its dataset or notice through at most one link, and a refused
+  plan changes nothing. Generated histories are compared with a plain model. They have plans of
+  several lines, new editions, and files published in retired folders and through links.
+- Old paths work after a kill, a power cut or a disk fault, and the plan is then applied whole or
+  not at all. One fixed plan gets every single fault, and is watched at each step. Generated plans
+  get a sample of the faults. `init`, `publish` and `revise` each get every single fault in a fixed
+  case.
+- Commands that run at once take turns, and a file that someone saves during a change isn't lost.
+- In generated trees that are damaged at drawn places, the audit names exactly the broken paths. A
+  plan or a repair there destroys no file, and either mends every link and notice or changes
+  nothing.
 
-The program can't stop someone from overwriting a dataset by hand. The audit reports that.
+The program can't stop someone from overwriting a dataset by hand, which the audit reports, or from
+putting an older register.json in place of the current one.
