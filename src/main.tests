@@ -1,6 +1,9 @@
 // These tests run the real main on a simulated machine.
 import file_details
-import server/scenarios { CommandResult, read_file, remove_file, run_command, write_file }
+import io
+import server/scenarios {
+  CommandResult, main_host, read_file, remove_file, run_command, write_file,
+}
 import ./scenes {
   apply, by_hand, listing, publish, refusal, save_through_links, succeed, try_plan, visit,
   with_site,
@@ -206,5 +209,25 @@ test "publishing in a folder that took a link's place brings back the old paths 
     by_hand(tree => tree.remove("a"))
     publish(["a/new"])
     expect listing() == ["a/new", "a/x -> ../b/x", "b/x"]
+  })
+}
+
+fn mode_of(folder: Str) -> Int {
+  main_host().run_function(() => {
+    file_details.metadata_of(io.Folder.open_to_read("site/public").subfolder(folder)).mode
+  })
+}
+
+test "a folder that moves keeps its permissions, whatever else the plan does in it" with scenarios {
+  with_site(["hr/pay", "hr/posts", "index"], () => {
+    by_hand(tree => file_details.set_metadata(tree, "hr", mode: 0o750))
+    (line, folder) = each(
+      ("move staff/pay staff/earnings", "staff"),
+      ("move index staff/index", "staff"),
+      ("move index staff/web/index", "staff/web"),
+    )
+
+    _ = apply("move hr staff\n{line}")
+    expect mode_of(folder) == 0o750
   })
 }
