@@ -61,3 +61,38 @@ test "a resumed change does only what's left" {
   expect work.arrivals.is_empty() and work.links.keys() == ["a/x"]
   expect of(change, survey_with([("b", file(1)), ("a/x", :link("../b"))])) == Work {}
 }
+
+// A file that was in the folder "old", or that joins them from the top or from another folder.
+type Source = old_folder | top | other_folder
+data Mover { source: Source, name: u8, is_renamed: Bool }
+type Movers = List<Mover> where 1 <= it.size <= 6
+
+test "a new folder is like the one that most of it came from, whatever its files are called" (
+  movers: Movers,
+) {
+  var tree = Map<Text, Found>(), plan_text = ""
+  (tree["old"], tree["other"], tree["index"]) = (:folder, :folder, file(0))
+  for number, mover in movers {
+    name: Text = "{mover.name}-{number}"
+    path: Text = match mover.source {
+      :old_folder => "old/{name}"
+      :top => name
+      :other_folder => "other/{name}"
+    }
+
+    tree[path] = file(number + 1)
+    plan_text.add("move {path} new/{name}{if mover.is_renamed { ".csv" } else { "" }}\n")
+  }
+
+  was = published(tree.keys().filter(path => tree[path] != :folder).map(path => path[..]))
+  now = after(was, plan_text + "move index new/5/index")
+  parts = of(Change { was, now }, Survey { tree }).parts
+
+  from_old = movers.count(mover => mover.source == :old_folder)
+  from_other = movers.count(mover => mover.source == :other_folder)
+  like = if from_other > from_old { "other" } else if from_old > 0 { "old" } else { "" }
+  expect parts["new"] == :folder(like)
+
+  // Nothing in this one came from a folder, so it's like the one above it.
+  expect parts["new/5"] == :folder(like)
+}
