@@ -50,6 +50,9 @@ pub Obstacle is Shown {
 // Where a dataset's own file is in the tree.
 data Original { path: Text, file: FileId }
 
+// How much of a new folder comes from one that exists.
+data Share { datasets: Int = 0, old_paths: Int = 0 }
+
 data Planner { change: read Change, survey: read Survey, originals: List<Original?> }
 
 pub fn of(change: Change, survey: Survey) -> Work {
@@ -221,7 +224,9 @@ fn Planner.add_arrival(self, edit work: Work, arrival: Str) {
   }
 
   work.arrivals.push(arrival)
-  for path in @change.now.paths_within(arrival) {
+  paths = @change.now.paths_within(arrival)
+  origins = @origins(arrival, paths)
+  for path in paths {
     prove every other, _ in @change.now.paths { not is_inside(path, other) } by {
       is_never_nested(@change.now, path, other)
     }
@@ -229,11 +234,12 @@ fn Planner.add_arrival(self, edit work: Work, arrival: Str) {
     id = @change.now.paths[path].dataset
     for folder in folders_above(path) {
       if is_below(arrival, folder) or work.parts.has(folder) { continue }
-      came_from = layout.counterpart(folder, path, @change.first_location(id))
-      like = if came_from is some(old_folder) and @survey.is_folder(old_folder) {
-        old_folder
+      like = if origins.get(folder) is some(origin) {
+        origin
+      } else if work.parts.get(parent(folder)) is some(:folder(above)) {
+        above
       } else {
-        parent(arrival)
+        parent(folder)
       }
 
       work.parts[folder] = :folder(like)
@@ -245,6 +251,35 @@ fn Planner.add_arrival(self, edit work: Work, arrival: Str) {
       :file(@originals[id]?.path else panic("a missing dataset blocks the work"))
     }
   }
+}
+
+// For each folder of an arrival, the one that most of its contents came from, if there is one.
+fn Planner.origins(self, arrival: Str, paths: [Text]) -> Map<Text, Text> {
+  var shares = Map<Text, Map<Text, Share>>()
+  for path in paths {
+    id = @change.now.paths[path].dataset
+
+    // The file's own name is left out, since the plan may have renamed it too.
+    (now_in, was_in) = (parent(path) + "/", parent(@change.first_location(id)) + "/")
+    for folder in folders_above(path) {
+      if is_below(arrival, folder) { continue }
+      origin = layout.counterpart(folder, now_in, was_in) else continue
+      if origin.is_empty() or not @survey.is_folder(origin) { continue }
+      edit share = shares.get_or_insert(folder, Map()).get_or_insert(origin, Share {})
+      if @change.now.datasets[id].location == path {
+        share.datasets += 1
+      } else {
+        share.old_paths += 1
+      }
+    }
+  }
+
+  Map.of_pairs(shares.map((folder, of_origins) => (folder, largest(of_origins))))
+}
+
+fn largest(shares: Map<Text, Share>) -> Text {
+  ranked = shares.map((origin, share) => (-share.datasets, -share.old_paths, origin))
+  (ranked.min() else panic("a folder is only listed with a share")).2
 }
 
 // Whatever the work would displace, and that would be a loss.
