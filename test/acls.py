@@ -1,6 +1,7 @@
 #!/usr/bin/env python3
 # Moves folders that have ACLs. The simulated disk has none, so this runs the built program,
 # $PROGRAM, on a real one. It starts in an empty folder.
+import itertools
 import os
 import struct
 import subprocess
@@ -34,3 +35,25 @@ os.setxattr("site/public/a", DEFAULT, acl_for(33))
 oldpaths("apply", "site", "plan")
 open("site/public/b/new", "w").close()
 assert ACCESS in os.listxattr("site/public/b/new"), "the new file has no ACL"
+
+
+def permissions(folder):
+    stat = os.stat(folder)
+    acls = {name: os.getxattr(folder, name) for name in os.listxattr(folder) if "acl" in name}
+    return stat.st_mode, stat.st_uid, stat.st_gid, acls
+
+
+# Whichever ACLs there are, a moved folder has the ones that it had, and gains none from the folder
+# above it or from the place where it's staged.
+places = [("oldpaths", DEFAULT), *itertools.product(["public/a", "public/a/s"], [ACCESS, DEFAULT])]
+for number, chosen in enumerate(itertools.product([False, True], repeat=len(places))):
+    site = f"site-{number}"
+    start(site)
+    given = list(itertools.compress(places, chosen))
+    for user, (folder, name) in enumerate(given, start=1000):
+        os.setxattr(f"{site}/{folder}", name, acl_for(user))
+
+    before = [permissions(f"{site}/public/{folder}") for folder in ["a", "a/s"]]
+    oldpaths("apply", site, "plan")
+    after = [permissions(f"{site}/public/{folder}") for folder in ["b", "b/s"]]
+    assert after == before, f"with {given}: {before} became {after}"
