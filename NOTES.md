@@ -41,9 +41,9 @@
   missing, unless it withdraws that dataset, or while it would displace something unregistered.
 - A file that's saved during a change, at a place that's being swapped out, is kept in
   oldpaths/rescued/, with a warning.
-- A moved file keeps its owner, mode and times. A new folder takes the permissions of the one that
-  most of its datasets came from, not counting the top of the tree, or else of the nearest one above
-  it. In a tie, the first by name wins. Anyone can read a notice.
+- A moved file keeps its owner, mode and times. A new folder takes the permissions and ACLs of
+  the one that most of its datasets came from, not counting the top of the tree, or else of the
+  nearest one above it. In a tie, the first by name wins. Anyone can read a notice.
 - Commands wait for each other. One that writes first finishes any interrupted change, and until
   then `audit`, `list` and a dry run refuse.
 - An interrupted change can't be finished while one of its datasets is missing, and nothing can be
