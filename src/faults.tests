@@ -229,3 +229,20 @@ test "what publish or revise has accepted survives a power cut, though it was ne
     if is_accepted { expect visit(path) == "unsynced" }
   })
 }
+
+// Leaves `count` files that were being uploaded to a/ when a change swapped that folder out.
+fn swap_out_upload(count: Int) {
+  for number in 0..count {
+    write_file("site/oldpaths/exchange/links/a/upload/{number}", "new")
+  }
+}
+
+test "files that were saved together during a change are rescued together" with scenarios {
+  with_site([], () => {
+    swap_out_upload(2)
+    expect run_command("repair site").exit_code == 0
+    swap_out_upload(1)
+    expect run_command("repair site").exit_code == 0
+    expect listing("oldpaths/rescued") == ["1/a/upload/0", "1/a/upload/1", "2/a/upload/0"]
+  })
+}
