@@ -246,3 +246,14 @@ test "files that were saved together during a change are rescued together" with 
     expect listing("oldpaths/rescued") == ["1/a/upload/0", "1/a/upload/1", "2/a/upload/0"]
   })
 }
+
+test "a rescue takes a few file operations for each file, however many there are" with scenarios {
+  with_site([], () => {
+    count = each(10, 200)
+    swap_out_upload(count)
+    (result, overran) =
+      sim.pause_at_file_operation(300 + 60 * count, 1m, () => run_command("repair site"), _ => true)
+    expect result.exit_code == 0 and overran is none
+    expect listing("oldpaths/rescued").size == count
+  })
+}
