@@ -14,13 +14,16 @@ pub fn clear(top: io.Folder, register: Register) -> List<Text> {
 
   for round in top.list_names(places.exchange) {
     swapped_out = top.subfolder("{places.exchange}/{round}")
+    var refuge: Text? = none
 
     // In reverse, what's in a folder comes before the folder.
     for entry in reverse swapped_out.walk(enter: _ => true) {
       if is_disposable(swapped_out, entry, register) {
         swapped_out.remove(entry.name, durable: false)
       } else {
-        rescued.push(rescue(top, swapped_out, entry.name))
+        folder = refuge else unused_refuge(top)
+        rescued.push(rescue(top, swapped_out, entry.name, folder))
+        refuge = folder
       }
     }
 
@@ -38,10 +41,15 @@ fn is_disposable(folder: io.Folder, entry: io.Entry, register: Register) -> Bool
   has_other_name or contents.is_notice(folder, entry, register)
 }
 
-fn rescue(top: io.Folder, from: io.Folder, path: Str) -> Text {
+// Each round's files are kept together, and apart from any that had the same paths before.
+fn unused_refuge(top: io.Folder) -> Text {
   var number = 1
   while top.exists("{places.rescued}/{number}") { number += 1 }
-  kept = "{places.rescued}/{number}/{path}"
+  "{places.rescued}/{number}"
+}
+
+fn rescue(top: io.Folder, from: io.Folder, path: Str, refuge: Str) -> Text {
+  kept = "{refuge}/{path}"
   top.make_folders(tree_paths.parent(kept))
   from.rename_new(path, kept, into: top)
   kept
