@@ -257,3 +257,16 @@ test "a rescue takes a few file operations for each file, however many there are
     expect listing("oldpaths/rescued").size == count
   })
 }
+
+test "someone's link in a folder that was swapped out is rescued" with scenarios {
+  with_site(["a/x"], () => {
+    main_host().run_function(() => {
+      top = io.Folder.open_to_edit("site")
+      top.make_folders("oldpaths/exchange/links/a")
+      file_details.make_symlink_below(top, "oldpaths/exchange/links/a/latest", "x")
+    })
+
+    expect run_command("repair site").stderr.contains("kept as oldpaths/rescued/1/a/latest")
+    expect listing("oldpaths/rescued") == ["1/a/latest -> x"]
+  })
+}
