@@ -270,3 +270,45 @@ test "someone's link in a folder that was swapped out is rescued" with scenarios
     expect listing("oldpaths/rescued") == ["1/a/latest -> x"]
   })
 }
+
+type Stranger = file | hard_link | symbolic_link | pipe
+
+fn add_stranger(stranger: Stranger, path: Str) {
+  main_host().run_function(() => {
+    top = io.Folder.open_to_edit("site")
+    top.save("upload", "precious")
+    match stranger {
+      :file => top.save("new", "precious")
+      :hard_link => file_details.make_hard_link_in(top, "upload", "new")
+      :symbolic_link => file_details.make_symlink_below(top, "new", "x")
+      :pipe => file_details.make_pipe("site/new", 0o644)
+    }
+
+    destination: Text = "site/public/{path}"
+    io.make_folders(system.any_path(destination.cut_last('/').0))
+    io.rename("site/new", system.any_path(destination))
+  })
+}
+
+test "whatever is put at an unpublished path during a change stays, or is kept with a warning" (
+  stranger: Stranger,
+  operation: u8,
+) with scenarios {
+  with_site(["a/x"], () => {
+    write_file("plan", "move a b")
+    path = each("a/draft", "a/new/draft", "b/draft")
+    (result, added) = sim.pause_at_file_operation(
+      Int(operation) + 1,
+      1m,
+      () => run_command("apply site plan"),
+      _ => add_stranger(stranger, path),
+    )
+
+    warnings = result.stderr + run_command("repair site").stderr
+    found =
+      listing("").map(line => Text(line.cut_text(" -> ").0)).filter(at => at.ends_with("draft"))
+    if added is not none {
+      expect found is [at] and (at.starts_with("public/") or warnings.contains("kept as {at}\n"))
+    }
+  })
+}
