@@ -39,8 +39,9 @@
   its folder. The file is kept in oldpaths/withdrawn/. Data that comes back needs a new path.
 - Every change also mends links and notices anywhere in the tree. It's refused while a dataset is
   missing, unless it withdraws that dataset, or while it would displace something unregistered.
-- A file that's saved during a change, at a place that's being swapped out, is kept in
-  oldpaths/rescued/, with a warning.
+- A file or a link that's saved during a change, at a place that's being swapped out, is kept in
+  oldpaths/rescued/, with a warning. At a published path, a link isn't kept, and nor is a file that
+  has another name.
 - A moved file keeps its owner, mode and times. A new folder takes the permissions and ACLs of
   the one that most of its datasets came from, not counting the top of the tree, or else of the
   nearest one above it. In a tie, the first by name wins. Anyone can read a notice.

@@ -76,8 +76,8 @@ The proofs cover what the program decides. What it then does on the disk is only
 - A dry run and an audit write no files.
 
 **Checked on every run:** a register that's read obeys its rules, an interrupted change keeps the
-register's paths and notices, and a file that's swapped out of the tree is only deleted if it has
-another name or is a notice.
+register's paths and notices, and what's swapped out of the tree is only deleted if it's an empty
+folder, or if it was at a published path and is a link, a notice or a file with another name.
 
 **Only tested,** on a simulated disk, apart from the scripts in test/, which include one kill:
 - On the disk, every old path reaches its dataset or notice through at most one link, and a refused

@@ -6,7 +6,7 @@ import ./places
 import ./register { Register }
 import ./tree_paths
 
-// Returns the paths of the files that it rescued, since they turned out to be the only copy.
+// Returns the paths of the files that it rescued, which were someone else's or the only copy.
 pub fn clear(top: io.Folder, register: Register) -> List<Text> {
   top.remove_tree(places.staging)
   var rescued = List<Text>()
@@ -36,7 +36,9 @@ pub fn clear(top: io.Folder, register: Register) -> List<Text> {
 
 // Removing a folder fails unless it's empty.
 fn is_disposable(folder: io.Folder, entry: io.Entry, register: Register) -> Bool {
-  if entry.stat.kind is :folder | :link { return true }
+  if entry.stat.kind == :folder { return true }
+  if not register.knows(entry.name) { return false }
+  if entry.stat.kind == :link { return true }
   has_other_name = file_details.metadata_in(folder, entry.name) is some(file) and file.links > 1
   has_other_name or contents.is_notice(folder, entry, register)
 }
