@@ -1,3 +1,4 @@
+import system
 import ./samples { after, published }
 
 fn locations_after(plan_text: Str) -> List<Text> {
@@ -49,4 +50,13 @@ test "a withdrawal gives a notice to each dataset that has none, and notices mov
     == "This dataset has been withdrawn.\n\nDataset: a/x\nWithdrawn: 2027-01-07\nReason: first\n"
   expect now.datasets[1].notice is some(notice) and notice.ends_with("second\n")
   expect refusal("withdraw a why\nwithdraw a/x again") == "2: a/x is already withdrawn"
+}
+
+test "a reason that isn't UTF-8 is refused, and a name that isn't is written as in its URL" {
+  e_acute = system.decode_file_name([0xe9])  // This is é in Windows-1252.
+  expect refusal("withdraw a 'Donn{e_acute}es fausses'")
+    == "1: the reason isn't UTF-8. Save the plan in that encoding"
+
+  now = after(published(["a/caf{e_acute}"]), "withdraw a why")
+  expect now.datasets[0].notice is some(notice) and notice.contains("Dataset: a/caf%E9\n")
 }
