@@ -60,3 +60,38 @@ test "a reason that isn't UTF-8 is refused, and a name that isn't is written as 
   now = after(published(["a/caf{e_acute}"]), "withdraw a why")
   expect now.datasets[0].notice is some(notice) and notice.contains("Dataset: a/caf%E9\n")
 }
+
+// Pieces of text in several encodings. The last is a real character that's also used as an escape.
+const pieces: List<List<u8>> = [
+  [0x61],
+  [0x25],
+  [0xc3, 0xa9],
+  [0xe9],
+  [0xc3],
+  [0xa9],
+  [0xff],
+  [0xf4, 0x8f, 0xbb, 0xa9],
+]
+
+type Word = List<u8> where 1 <= it.size <= 4
+
+fn bytes_of(word: Word) -> List<u8> { word.flat_map(piece => pieces[Int(piece) % pieces.size]) }
+
+test "a notice says just what the plan said, or the plan is refused" (name: Word, reason: Word) {
+  (name_bytes, reason_bytes) = (bytes_of(name), bytes_of(reason))
+  path = system.decode_file_name(name_bytes)
+  plan_text = system.decode_file_name(concat(["withdraw ", name_bytes, " ", reason_bytes]))
+  now = after(published([path]), plan_text) catch Refused(_) {
+    expect reason_bytes.utf8() is none
+    return
+  }
+
+  lines = (now.datasets[0].notice else panic("it was withdrawn")).lines()
+  expect lines[4].bytes == concat(["Reason: ", reason_bytes])
+  expect lines[2].bytes.strip_prefix("Dataset: ") is some(shown)
+    and if name_bytes.utf8() is none {
+      shown.percent_decode() == name_bytes
+    } else {
+      shown == name_bytes
+    }
+}
