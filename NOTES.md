@@ -37,6 +37,7 @@
   make an endless tree for anyone who mirrors it.
 - A notice stands at the dataset's own path, gives the reason and the date in UTC, and moves with
   its folder. The file is kept in oldpaths/withdrawn/. Data that comes back needs a new path.
+- A notice is UTF-8. A reason in another encoding is refused, and such a path is shown as in a URL.
 - Every change also mends links and notices anywhere in the tree. It's refused while a dataset is
   missing, unless it withdraws that dataset, or while it would displace something unregistered.
 - A file or a link that's saved during a change, at a place that's being swapped out, is kept in

@@ -3,6 +3,7 @@
 //     move health welfare/health        # a folder or a file, and its new path
 //     withdraw tax/2019.csv "Replaced by the corrected tax/2019-v2.csv"
 import shlex
+import system
 import time { Date }
 import ./register { Dataset, Register }
 import ./tree_paths { is_covered }
@@ -37,7 +38,7 @@ fn parse_step(line_number: Int, words: [Text]) -> Step {
     ["withdraw", path, reason] if not reason.is_blank() => Step {
       line_number,
       path: parse_path(line_number, path),
-      action: :withdraw(reason),
+      action: :withdraw(parse_reason(line_number, reason)),
     }
     else => fail Refused { line_number, reason: `expected move FROM TO, or withdraw PATH "REASON"` }
   }
@@ -49,6 +50,14 @@ fn parse_path(line_number: Int, word: Str) -> Text {
   }
 
   word
+}
+
+// A plan is decoded as a file name is, but its reasons go into notices, which are UTF-8.
+fn parse_reason(line_number: Int, word: Str) -> Text {
+  system.raw_name_bytes(word).into_text() else fail Refused {
+    line_number,
+    reason: "the reason isn't UTF-8. Save the plan in that encoding",
+  }
 }
 
 // Returns the register as it is after all the steps. Each step sees what the earlier ones did, but
@@ -203,5 +212,12 @@ fn take_step(edit draft: Register, step: Step, today: Date) {
 fn Step.refused(self, reason: Str) -> Refused { Refused { line_number: @line_number, reason } }
 
 fn notice_text(location: Str, reason: Str, today: Date) -> Text {
-  "This dataset has been withdrawn.\n\nDataset: {location}\nWithdrawn: {today}\nReason: {reason}\n"
+  name = readable(location)
+  "This dataset has been withdrawn.\n\nDataset: {name}\nWithdrawn: {today}\nReason: {reason}\n"
+}
+
+// A path that isn't UTF-8 is written as it is in a URL.
+fn readable(path: Str) -> Text {
+  system.raw_name_bytes(path).into_text()
+    else path.split('/').map(name => system.raw_name_bytes(name).percent_encode()).join("/")
 }
