@@ -231,3 +231,16 @@ test "a folder that moves keeps its permissions, whatever else the plan does in 
     expect mode_of(folder) == 0o750
   })
 }
+
+test "a dataset that's lost during an interrupted change is reported with advice that works"
+    with scenarios {
+  with_site(["a/x", "a/y"], () => {
+    saved = read_file("site/oldpaths/register.json") else panic("no register")
+    write_file("site/oldpaths/pending.json", saved)
+    remove_file("site/public/a/x")
+    expect try_plan("withdraw a/x lost").stderr.ends_with(
+      "the dataset at a/x is missing. Put it back. If it's lost, put an empty file there, "
+        + "run oldpaths repair, and then withdraw it\n"
+    )
+  })
+}
