@@ -312,3 +312,41 @@ test "whatever is put at an unpublished path during a change stays, or is kept w
     }
   })
 }
+
+// Removes every name that a file has in the tree, as someone who wants it gone would.
+fn erase(contents: Str) {
+  files = listing().filter(line => not line.contains(" -> ") and visit(line) == contents)
+  by_hand(tree => for file in files { tree.remove(file) })
+}
+
+// Does what a refusal says has to come before a withdrawal.
+fn follow_advice(advice: Str) {
+  if not advice.contains("put an empty file there, run oldpaths repair") { return }
+  path = (advice.cut_text("the dataset at ").1 else panic("it names a path")).cut(' ').0
+  main_host().run_function(() => { _ = io.open_to_write(system.any_path("site/public/{path}")) })
+  expect run_command("repair site").exit_code == 0
+}
+
+test "wherever a change is killed, a dataset that's then lost can be withdrawn as advised"
+    with scenarios {
+  with_site(["a/x", "a/y"], () => {
+    write_file("plan", each("move a b", "move a/x b/x"))
+    operation = each(1..=300)
+    (_, killed) = sim.pause_at_file_operation(
+      operation,
+      1m,
+      () => run_command("apply site plan"),
+      caller => sim.kill(caller),
+    )
+
+    if operation == 300 { expect killed is none }  // So no operation was left out.
+    erase("a/x")
+    refused = run_command("repair site")
+    expect refused.exit_code == 1
+    follow_advice(refused.stderr)
+
+    location = succeed("list site a/x").trim().cut_last('\t').1 else panic("it has columns")
+    _ = apply("withdraw {location} lost")
+    _ = succeed("audit site")
+  })
+}
