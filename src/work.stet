@@ -35,13 +35,17 @@ pub data Work {
   links: Map<Text, Text> = Map(),  // the second round's paths and their targets
 }
 
-pub type Obstacle = missing(path: Text) | in_the_way(path: Text)
+// A dataset that's `missing_midway` can't be withdrawn yet, since that would be another change.
+pub type Obstacle = missing(path: Text) | missing_midway(path: Text) | in_the_way(path: Text)
 pub data Blocked { obstacles: List<Obstacle> }
 
 pub Obstacle is Shown {
   fn text(self) -> Text {
     match self {
       :missing(path) => "the dataset at {path} is missing. Put it back, or withdraw it"
+      :missing_midway(path) =>
+        "the dataset at {path} is missing. Put it back. If it's lost, put an "
+          + "empty file there, run oldpaths repair, and then withdraw it"
       :in_the_way(path) => "{path} is in the way, and isn't what was published there"
     }
   }
@@ -96,7 +100,8 @@ pub fn of(change: Change, survey: Survey) -> Work {
   var missing = List<Obstacle>(), work = Work {}
   for id, dataset in change.now.datasets {
     if dataset.notice is none and originals[id] is none {
-      missing.push(:missing(change.first_location(id)))
+      path = change.first_location(id)
+      missing.push(if change.is_resumed { :missing_midway(path) } else { :missing(path) })
     }
 
     if change.withdraws(id) and not survey.archived.has(id) and originals[id] is some(original) {
