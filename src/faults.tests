@@ -290,20 +290,21 @@ fn add_stranger(stranger: Stranger, path: Str) {
   })
 }
 
-test "whatever is put at an unpublished path during a change stays, or is kept with a warning" (
-  stranger: Stranger,
-  operation: u8,
-) with scenarios {
+test "whatever is put at an unpublished path during a change stays, or is kept with a warning"
+    with scenarios {
+  set_time_limit(300s)
   with_site(["a/x"], () => {
     write_file("plan", "move a b")
-    path = each("a/draft", "a/new/draft", "b/draft")
+    (stranger, path) = (each(Stranger.all), each("a/draft", "a/new/draft", "b/draft"))
+    operation = each(1..=300)
     (result, added) = sim.pause_at_file_operation(
-      Int(operation) + 1,
+      operation,
       1m,
       () => run_command("apply site plan"),
       _ => add_stranger(stranger, path),
     )
 
+    if operation == 300 { expect added is none }  // So no operation was left out.
     warnings = result.stderr + run_command("repair site").stderr
     found =
       listing("").map(line => Text(line.cut_text(" -> ").0)).filter(at => at.ends_with("draft"))
