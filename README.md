@@ -66,11 +66,12 @@ The proofs cover what the program decides. What it then does on the disk is only
   published path there by one link. Each link's target is a real folder or file, behind no other
   link. A folder that moved whole has one link, unless it moved into a folder above it.
 - **The work** that a change plans has each of that layout's links that the tree lacks, and no
-  other. It brings each dataset to its location unless a file is there already, fills a published
-  path only from its own dataset's place or with its notice, and displaces no file at an unpublished
-  path. That same work is staged, and goes into the tree only once the pending register is saved,
-  and before the register is replaced. Looking at the tree, telling a dataset from a stranger's file
-  at a published path, the relative text of a link, and carrying the work out are only tested.
+  other. It brings each dataset to its location unless a file is there already. For a withdrawn one,
+  it puts the file away and brings the notice. It fills a published path only from its own dataset's
+  place or with its notice, and displaces no file at an unpublished path. That same work is staged,
+  and goes into the tree only once the pending register is saved, and before the register is
+  replaced. Looking at the tree, telling a dataset from a stranger's file at a published path, the
+  relative text of a link, a new folder's permissions and carrying the work out are only tested.
 - **The audit** passes only if each path of the register has passed the check of its link, and each
   dataset the check of its contents. That those two checks notice damage is only tested.
 - A dry run and an audit write no files.

@@ -12,7 +12,7 @@ part work_proofs
 
 import ./layout
 import ./register { Register, is_never_nested }
-import ./tree_paths { folders_above, is_below, is_inside, is_within, parent }
+import ./tree_paths { folders_above, is_below, is_covered, is_inside, is_within, parent }
 
 pub data FileId { device: Int, inode: Int }
 
@@ -68,16 +68,25 @@ pub fn of(change: Change, survey: Survey) -> Work {
   claim if succeeds {
     every path, entry in layout.of(change.now) {
       if entry is :link(target) {
-        result.links.get(path) == target or survey.has_entry(path, entry)
+        result.links.get(path) == target or survey.has_entry(path, entry, change.now)
       }
     }
   }
 
-  // Each dataset arrives at its location, unless a file or a notice is there already.
+  // Each dataset arrives at its location, unless a file is there already. If it's withdrawn, that
+  // has to be its notice.
   claim if succeeds {
     every dataset in change.now.datasets {
-      result.parts.has(dataset.location) or survey.has_entry(dataset.location, :dataset)
+      result.parts.has(dataset.location) or survey.has_entry(dataset.location, :dataset, change.now)
     }
+  }
+
+  // Whatever is staged goes into the tree, by itself or in its folder.
+  claim if succeeds { result.delivers_parts() }
+
+  // A withdrawn file is put away.
+  claim if succeeds {
+    every id in 0..change.now.datasets.size { result.puts_away(id, change, survey) }
   }
 
   // A published path only ever gets its own dataset's file or notice.
@@ -99,6 +108,8 @@ pub fn of(change: Change, survey: Survey) -> Work {
 
   var missing = List<Obstacle>(), work = Work {}
   for id, dataset in change.now.datasets {
+    invariant every done in 0..id { work.puts_away(done, change, survey) }
+
     if dataset.notice is none and originals[id] is none {
       path = change.first_location(id)
       missing.push(if change.is_resumed { :missing_midway(path) } else { :missing(path) })
@@ -116,11 +127,12 @@ pub fn of(change: Change, survey: Survey) -> Work {
     invariant every link, target in work.links { entries.get(link) == :link(target) }
     invariant every link, done in entries {
       if not _rest.has(link) and done is :link(target) {
-        work.links.get(link) == target or survey.has_entry(link, done)
+        work.links.get(link) == target or survey.has_entry(link, done, change.now)
       }
     }
 
     invariant every place, part in work.parts { belongs_at(part, place, change) }
+    invariant work.delivers_parts()
     invariant every place, done in entries {
       _rest.has(place) or is_seen_to(place, done, change.now, survey, work)
     }
@@ -134,7 +146,7 @@ pub fn of(change: Change, survey: Survey) -> Work {
   }
 
   prove every dataset in change.now.datasets {
-    work.parts.has(dataset.location) or survey.has_entry(dataset.location, :dataset)
+    work.parts.has(dataset.location) or survey.has_entry(dataset.location, :dataset, change.now)
   } by {
     arrives(dataset.location, dataset.location, entries, change.now, survey, work)
   }
@@ -144,12 +156,31 @@ pub fn of(change: Change, survey: Survey) -> Work {
   work
 }
 
-spec fn Survey.has_entry(self, path: Str, entry: layout.Entry) -> Bool {
+spec fn Survey.has_entry(self, path: Str, entry: layout.Entry, register: Register) -> Bool {
   match entry {
     :folder => @tree.get(path) == :folder
-    :dataset => @tree.get(path) is some(:file(_) | :notice)
+    :dataset => if register.dataset_at(path)?.notice is none {
+      @tree.get(path) is some(:file(_))
+    } else {
+      @tree.get(path) == :notice
+    }
     :link(target) =>
       @tree.get(path) is some(:link(text)) and text == tree_paths.link_text(path, target)
+  }
+}
+
+spec fn Work.delivers_parts(self) -> Bool {
+  every path, _ in @parts {
+    any arrival in @arrivals { is_covered(path, arrival) }
+  }
+}
+
+spec fn Work.puts_away(self, id: Size, change: Change, survey: Survey) -> Bool {
+  if change.was.datasets.get(id) is some(was)
+      and was.notice is none
+      and change.now.datasets.get(id)?.notice is not none
+      and survey.tree.get(was.location) is some(:file(_)) {
+    @to_archive.has(was.location) or survey.archived.has(id)
   }
 }
 
@@ -223,7 +254,8 @@ fn Planner.add_arrival(self, edit work: Work, arrival: Str) {
 
   proved require every path, part in work.parts { belongs_at(part, path, @change) }
   claim every path, part in work.parts { belongs_at(part, path, @change) }
-  claim identical(work.links, old work.links)
+  claim identical(work.links, old work.links) and identical(work.to_archive, old work.to_archive)
+  claim if (old work).delivers_parts() { work.delivers_parts() }
   claim every path, _ in @change.now.paths {
     if is_within(path, arrival) or (old work).parts.has(path) { work.parts.has(path) }
   }
