@@ -8,6 +8,22 @@
   individual links.
 - **May a retired folder's name be used again?** Here it may, for new files, since every path that
   was ever in it still reaches its own dataset. It can never become a file.
+- **Is a path that only a folder's link exposes a promise?** After `move a b`, a new b/new can be
+  read as a/new too, and someone may cite that. Here it isn't published, so it may stop working, or
+  be given to another dataset. Registering such paths would keep them, and use up their names.
+- **Should a plan ever be applied twice?** Here it is, if a file was published or another plan was
+  applied in between. So if a scheduled `publish` finishes an interrupted `move a a/old` and adds a
+  file, running the plan again gives a/old/old. Refusing every repeat would mean that a yearly plan
+  needs a new comment each time.
+- **May two links form a loop?** `move health/stats stats` and `move stats/health health` each leave
+  one link, as the spec asks. Every path works, but a mirror that follows links finds
+  health/stats/health/stats and so on. Individual links would avoid that.
+- **Should files from an older backup be noticed?** An older register.json is believed, and so is an
+  old pending.json that only undoes a revision or a move back. Noticing that would take a serial
+  number in the register, and a copy of it somewhere else.
+- **Who may use the withdrawn files?** Here oldpaths/withdrawn/ and its folders get the umask of
+  whoever first needs them. A strict one stops colleagues from withdrawing, and a loose one lets any
+  local user read the files. They could take the permissions of oldpaths/ instead.
 
 ## Rules that must always hold
 1. Every path that was ever published reaches its dataset or that dataset's withdrawal notice, even
@@ -27,8 +43,8 @@
 - Only regular files are datasets, hidden ones included. Other people's links and special files are
   left alone, and the audit lists them as unregistered without failing.
 - An empty folder isn't published, and goes away if a link replaces the folder around it.
-- A path has at most 1,024 bytes, so that any later link fits Linux's limit, and no control character.
-  In a plan it has no slash at either end.
+- A path has at most 1,024 bytes, so that any later link fits Linux's limit, and no ASCII control
+  character. In a plan it has no slash at either end.
 - Moving a folder to one that exists merges them. A dataset may move back to a path of its own.
 - A plan names things by where they are at that line. A place that a dataset only passes through
   isn't published, but no other dataset may use it in the same plan.
@@ -50,5 +66,7 @@
   then `audit`, `list` and a dry run refuse.
 - An interrupted change can't be finished while one of its datasets is missing, and nothing can be
   withdrawn until it is. So put a file at that path first, even an empty one.
+- If a site is copied without its hard links during a change, the change can't be finished until the
+  copies that are said to be in the way are removed.
 - A pending.json that would forget a path, or undo or reword a withdrawal, is never carried out.
   Every command refuses until someone removes it.

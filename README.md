@@ -8,9 +8,9 @@ Build it with `stet build`, and install tmp/main as `oldpaths`.
 
 ## Using it
 A site is a folder. Serve its `public/`, with a web server that follows symbolic links. The register
-and the withdrawn files are beside that, in `oldpaths/`. Back the two up together, keeping links as
-links. They have to be on one case-sensitive file system that has hard links and can swap two
-names, such as ext4. NFS can't.
+and the withdrawn files are beside that, in `oldpaths/`. Back the two up together, keeping symbolic
+and hard links, as `cp -a` and `rsync -aH` do. They have to be on one case-sensitive file system
+that has hard links and can swap two names, such as ext4. NFS can't.
 
 ```sh
 oldpaths init site
@@ -46,7 +46,9 @@ oldpaths audit site
 | `list SITE [PATH]` | Prints each path, its first date, its status and its dataset's location, between tabs. |
 
 The exit code is 1 for a refusal or a failed audit, 2 for a wrong command line, and 3 if a file
-couldn't be read or written. After a crash, run the same command again. NOTES.md has the finer rules.
+couldn't be read or written. After a crash, run the same command again, but if anyone has changed the
+site since, check with `list` first that a plan hasn't been finished already. NOTES.md has the finer
+rules.
 
 With 200,000 datasets, a plan took from 4 seconds for one file to 31 for all of them, and up to
 470 MB. An audit of their 600,000 paths took 17 seconds, with tiny files. It reads every dataset once.
