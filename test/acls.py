@@ -1,6 +1,6 @@
 #!/usr/bin/env python3
-# Moves folders that have ACLs. The simulated disk has none, so this runs the built program,
-# $PROGRAM, on a real one. It starts in an empty folder.
+# Moves and makes folders that have ACLs. The simulated disk has none, so this runs the built
+# program, $PROGRAM, on a real one. It starts in an empty folder.
 import itertools
 import os
 import struct
@@ -57,3 +57,51 @@ for number, chosen in enumerate(itertools.product([False, True], repeat=len(plac
     oldpaths("apply", site, "plan")
     after = [permissions(f"{site}/public/{folder}") for folder in ["b", "b/s"]]
     assert after == before, f"with {given}: {before} became {after}"
+
+
+def folders_below(top):
+    return [folder for folder, _, _ in os.walk(top)][1:]
+
+
+def withdraw_and_rescue(site, name):
+    """Returns the folders that this makes below oldpaths/."""
+    before = folders_below(f"{site}/oldpaths")
+    os.makedirs(f"{site}/public/{name}/s")
+    open(f"{site}/public/{name}/s/x", "w").close()
+    oldpaths("publish", site)
+
+    os.makedirs(f"{site}/oldpaths/exchange/links/{name}/s")
+    open(f"{site}/oldpaths/exchange/links/{name}/s/draft", "w").close()
+    with open("plan", "w") as plan:
+        plan.write(f"withdraw {name} why\n")
+    oldpaths("apply", site, "plan")
+    return [folder for folder in folders_below(f"{site}/oldpaths") if folder not in before]
+
+
+def set_permissions(folder, mode, group, acls):
+    os.chown(folder, -1, group)
+    for name in [ACCESS, DEFAULT]:
+        os.setxattr(folder, name, acl_for(1000 + group) if name in acls else b"")
+    os.chmod(folder, mode)
+
+
+# Whatever the umask, a folder that the program makes for itself is like the one that it's in. One
+# that's there already stays as the office has set it.
+groups = [1, 2] if os.geteuid() == 0 else [os.getgid()] * 2
+acl_choices = [[], [ACCESS], [DEFAULT], [ACCESS, DEFAULT]]
+choices = itertools.product([0o000, 0o022, 0o077], [0o2775, 0o770], acl_choices, acl_choices)
+for number, (umask, mode, acls, later_acls) in enumerate(choices):
+    site = f"own-{number}"
+    start(site)
+    os.umask(umask)
+    set_permissions(f"{site}/oldpaths", mode, groups[0], acls)
+    kept = [f"{site}/oldpaths/{folder}" for folder in ["withdrawn", "rescued"]]
+    for name in ["b", "c"]:
+        before = {folder: permissions(folder) for folder in folders_below(f"{site}/oldpaths")}
+        made = withdraw_and_rescue(site, name)
+        assert len(made) >= 5 and all(permissions(folder) == was for folder, was in before.items())
+        for folder in made:
+            got, wanted = permissions(folder), permissions(os.path.dirname(folder))
+            assert got == wanted, f"with umask {umask:03o}, {folder} has {got}, not {wanted}"
+        for folder in kept:
+            set_permissions(folder, 0o750, groups[1], later_acls)
