@@ -21,9 +21,6 @@
 - **Should files from an older backup be noticed?** An older register.json is believed, and so is an
   old pending.json that only undoes a revision or a move back. Noticing that would take a serial
   number in the register, and a copy of it somewhere else.
-- **Who may use the withdrawn files?** Here oldpaths/withdrawn/ and its folders get the umask of
-  whoever first needs them. A strict one stops colleagues from withdrawing, and a loose one lets any
-  local user read the files. They could take the permissions of oldpaths/ instead.
 
 ## Rules that must always hold
 1. Every path that was ever published reaches its dataset or that dataset's withdrawal notice, even
@@ -62,6 +59,9 @@
 - A moved file keeps its owner, mode and times. A new folder takes the permissions and ACLs of
   the one that most of its datasets came from, not counting the top of the tree, or else of the
   nearest one above it. In a tie, the first by name wins. Anyone can read a notice.
+- A folder that the program makes below oldpaths/ for its own use takes the group, permissions and
+  ACLs of the one that it's made in, whatever the umask. Existing withdrawn and rescued folders stay
+  as they are. For a user who can't give a folder to that group, it's made as any other of theirs.
 - Commands wait for each other. One that writes first finishes any interrupted change, and until
   then `audit`, `list` and a dry run refuse.
 - An interrupted change can't be finished while one of its datasets is missing, and nothing can be

@@ -2,12 +2,14 @@
 import file_details
 import io
 import ./contents
+import ./folders
 import ./places
 import ./register { Register }
 import ./tree_paths
 
 // Returns the paths of the files that it rescued, which were someone else's or the only copy.
 pub fn clear(top: io.Folder, register: Register) -> List<Text> {
+  top.remove(places.new_folder, durable: false)
   top.remove_tree(places.staging)
   var rescued = List<Text>()
   if not top.exists(places.exchange) { return rescued }
@@ -52,7 +54,7 @@ fn unused_refuge(top: io.Folder) -> Text {
 
 fn rescue(top: io.Folder, from: io.Folder, path: Str, refuge: Str) -> Text {
   kept = "{refuge}/{path}"
-  top.make_folders(tree_paths.parent(kept))
+  folders.make_own(top, tree_paths.parent(kept))
   from.rename_new(path, kept, into: top)
   kept
 }

@@ -17,3 +17,6 @@ pub const exchange = "{records}/exchange"
 
 // Files that someone put in the tree just as their place was swapped out.
 pub const rescued = "{records}/rescued"
+
+// An empty folder that's being given its permissions, before it gets its name.
+pub const new_folder = "{records}/new-folder"

@@ -2,12 +2,11 @@
 // does no harm. Each piece then goes in by one atomic rename or swap.
 import file_details
 import io
-import unix { FileControl, FileInfo }
+import unix { FileControl }
+import ./folders
 import ./places
 import ./tree_paths { parent }
 import ./work { Survey, Work }
-
-const default_acl = "system.posix_acl_default"
 
 // Each round is staged in a folder of its own, at the paths that it will have.
 pub table Round | destination: Str {
@@ -63,7 +62,7 @@ pub fn prepare(top: io.Folder, work: Work, survey: Survey) {
   }
 
   for folder in parents(work.to_archive) {
-    top.make_folders(join(places.withdrawn, folder))
+    folders.make_own(top, join(places.withdrawn, folder))
     check_can_change(top, join(places.withdrawn, folder))
   }
 
@@ -109,30 +108,7 @@ fn stage_file(top: io.Folder, from: Str, staged: Str) {
 fn stage_folder(top: io.Folder, like: Str, staged: Str) {
   top.make_folders(staged, durable: false)
   model = top.subfolder(join(places.public, like))
-  folder = top.subfolder(staged)
-  if not file_details.copy_permissions(model, folder) { fail model.error("", :denied) }
-  copy_default_acl(model, folder)
-
-  // This brings the set-group-ID bit too. A folder that its owner can't write can't be swapped in.
-  file_details.set_metadata(folder, mode: file_details.metadata_of(model).mode | 0o700)
-}
-
-// This is the ACL that a folder gives to new files, which `copy_permissions` leaves out. The staged
-// folder may have inherited another, and setting an empty one removes that.
-fn copy_default_acl(from: io.Folder, to: io.Folder) {
-  wanted = default_acl_of(from)
-  if default_acl_of(to) == wanted { return }
-  if FileControl.set_attribute(to.handle, default_acl, wanted) is :failed(reason) {
-    fail to.error("", reason)
-  }
-}
-
-fn default_acl_of(folder: io.Folder) -> List<u8> {
-  match FileInfo.get_attribute(folder.handle, default_acl) {
-    :ok(acl) => acl
-    :failed(:missing | :unsupported) => []
-    :failed(reason) => fail folder.error("", reason)
-  }
+  if not folders.copy_permissions(model, top.subfolder(staged)) { fail model.error("", :denied) }
 }
 
 fn stage_notice(top: io.Folder, text: Str, staged: Str) {
