@@ -7,6 +7,7 @@
 # root's privileges, owning just its colleague's files, and the kernel makes the same checks as for
 # that colleague. Set REAL_USERS=1 to run the commands as A and B themselves.
 import ctypes
+import itertools
 import os
 import re
 import shutil
@@ -95,16 +96,18 @@ def records():
 
 def kills(set_up, plan_text, umask=0o022):
     """Yields once for each change that A's run makes, with a new site where it was killed there."""
-    command = ["-e", f"trace={CHANGES}", "./oldpaths", *plan(plan_text)]
-    set_up()
-    whole = run(A, ["strace", *command], umask)
-    assert whole.returncode == 0, whole.stderr
+
+    def trace(*options):
+        set_up()
+        command = ["strace", "-e", f"trace={CHANGES}", *options, "./oldpaths", *plan(plan_text)]
+        return run(A, command, umask)
+
+    whole = trace()
+    assert whole.returncode == 0 and "pending.json" in whole.stderr, whole.stderr
     calls = re.findall(r"^(\w+)\(", whole.stderr, re.MULTILINE)
     for at, call in enumerate(calls):
-        set_up()
-        plan(plan_text)
-        kill = f"inject={call}:signal=KILL:when={calls[:at + 1].count(call)}"
-        assert run(A, ["strace", "-e", kill, *command], umask).returncode == -signal.SIGKILL
+        killed = trace("-e", f"inject={call}:signal=KILL:when={calls[:at + 1].count(call)}")
+        assert killed.returncode == -signal.SIGKILL
         yield
 
 
@@ -132,6 +135,76 @@ def test_a_failed_move_can_be_cleared_away():
         assert run(A, ["./oldpaths", *plan(failing)]).returncode == 3
         succeed(B, "repair", "site")
         assert records() == ["register.json"]
+
+
+def start_with_history():
+    start("h/a", "h/s/b", "h/s/c")
+    succeed(B, *plan("move h/s old"), umask=0o077)
+
+
+def test_a_colleague_carries_on_from_any_kill():
+    plan_text = "withdraw h/a names\nwithdraw old/b names\nmove old/c k/l/c"
+    for umask, command in itertools.product([0o022, 0o077], ["repair", "apply"]):
+        for _ in kills(start_with_history, plan_text, umask):
+            assert visit("h/s/c") == visit("old/c") == "h/s/c"
+            if command == "repair":
+                succeed(B, "repair", "site")
+            succeed(B, *plan(plan_text), umask=umask)
+            succeed(A, "audit", "site")
+            assert visit("k/l/c") == "h/s/c" and visit("h/s/b").endswith("Reason: names\n")
+            assert Path("site/oldpaths/withdrawn/old/b").read_text() == "h/s/b"
+            assert records() == ["register.json", "withdrawn"]
+
+
+def start_with_upload():
+    """Someone's file was swapped out of the tree, and has yet to be rescued."""
+    start("h/1")
+    os.makedirs("site/oldpaths/exchange/links/h/new")
+    Path("site/oldpaths/exchange/links/h/new/draft").write_text("precious")
+    for folder in Path("site/oldpaths").glob("**/"):
+        give(folder, OFFICE, 0o2775)
+
+
+def test_a_colleague_finishes_any_rescue():
+    for _ in kills(start_with_upload, "# Nothing moves.", umask=0o077):
+        succeed(B, "repair", "site")
+        [rescued] = Path("site/oldpaths/rescued").glob("*/h/new/draft")
+        assert run(B, ["cat", rescued]).stdout == "precious"
+        assert records() == ["register.json", "rescued"]
+
+
+def start_with_secrets():
+    start("h/1")
+    Path("site/public/draft").touch()
+    give("site/public/draft", A, 0o600)
+    os.mkdir("site/oldpaths/withdrawn")
+    give("site/oldpaths/withdrawn", A, 0o700)
+
+
+def test_what_a_colleague_may_not_read_does_not_stop_them():
+    for _ in kills(start_with_secrets, "move h g"):
+        succeed(B, *plan("move h g"))
+        assert visit("g/1") == "h/1" and records() == ["register.json", "withdrawn"]
+
+
+def start_with_own_folder():
+    start("mine/1", "h/2")
+    give("site/public/mine", A, 0o2755)
+
+
+def test_a_move_that_only_one_colleague_could_make_holds_up_nothing_else():
+    for _ in kills(start_with_own_folder, "move mine ours"):
+        # Only A can take a decided change any further in a folder that only A can write.
+        if "pending.json" in records() and not os.path.islink("site/public/mine"):
+            refused = run(B, ["./oldpaths", "repair", "site"])
+            assert refused.returncode == 3
+            assert refused.stderr.endswith("oldpaths: site/public/mine: access is denied\n")
+        else:
+            succeed(B, *plan("move h g"))
+            succeed(B, "audit", "site")
+
+        succeed(A, "repair", "site")
+        assert visit("mine/1") == "mine/1" and records() == ["register.json"]
 
 
 if os.geteuid() != 0:
