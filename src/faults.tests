@@ -81,7 +81,7 @@ test "a plan that's run again after a power cut is finished, even if writes were
 
 test "old paths work at every moment of a reorganization" with scenarios {
   with_plan_ready(() => {
-    operation = each(1..=600)
+    operation = each(1..=900)
     (_, looked) = sim.pause_at_file_operation(
       operation,
       1m,
@@ -89,7 +89,7 @@ test "old paths work at every moment of a reorganization" with scenarios {
       _ => expect_old_paths_work(),
     )
 
-    if operation == 600 { expect looked is none }  // So no operation was left out.
+    if operation == 900 { expect looked is none }  // So no operation was left out.
     expect_applied()
   })
 }
@@ -140,7 +140,7 @@ test "an archive on another disk refuses a withdrawal before anything changes" w
 test "a file that someone saves during a reorganization is never lost" with scenarios {
   with_site(["a/x", "y"], () => {
     write_file("plan", "move a b\nmove y z")
-    (path, operation) = (each("a/draft", "y", "z"), each(1..=300))
+    (path, operation) = (each("a/draft", "y", "z"), each(1..=400))
     (_, saved) = sim.pause_at_file_operation(
       operation,
       1m,
@@ -153,7 +153,7 @@ test "a file that someone saves during a reorganization is never lost" with scen
       },
     )
 
-    if operation == 300 { expect saved is none }  // So no operation was left out.
+    if operation == 400 { expect saved is none }  // So no operation was left out.
     _ = run_command("repair site")
     if saved is not none {
       expect listing("")
@@ -296,7 +296,7 @@ test "whatever is put at an unpublished path during a change stays, or is kept w
   with_site(["a/x"], () => {
     write_file("plan", "move a b")
     (stranger, path) = (each(Stranger.all), each("a/draft", "a/new/draft", "b/draft"))
-    operation = each(1..=300)
+    operation = each(1..=400)
     (result, added) = sim.pause_at_file_operation(
       operation,
       1m,
@@ -304,7 +304,7 @@ test "whatever is put at an unpublished path during a change stays, or is kept w
       _ => add_stranger(stranger, path),
     )
 
-    if operation == 300 { expect added is none }  // So no operation was left out.
+    if operation == 400 { expect added is none }  // So no operation was left out.
     warnings = result.stderr + run_command("repair site").stderr
     found =
       listing("").map(line => Text(line.cut_text(" -> ").0)).filter(at => at.ends_with("draft"))
@@ -332,7 +332,7 @@ test "wherever a change is killed, a dataset that's then lost can be withdrawn a
     with scenarios {
   with_site(["a/x", "a/y"], () => {
     write_file("plan", each("move a b", "move a/x b/x"))
-    operation = each(1..=300)
+    operation = each(1..=400)
     (_, killed) = sim.pause_at_file_operation(
       operation,
       1m,
@@ -340,7 +340,7 @@ test "wherever a change is killed, a dataset that's then lost can be withdrawn a
       caller => sim.kill(caller),
     )
 
-    if operation == 300 { expect killed is none }  // So no operation was left out.
+    if operation == 400 { expect killed is none }  // So no operation was left out.
     erase("a/x")
     refused = run_command("repair site")
     expect refused.exit_code == 1

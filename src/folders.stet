@@ -8,19 +8,30 @@ import ./tree_paths { parent }
 const default_acl = "system.posix_acl_default"
 
 // Makes a folder for the program's own use, and any that are missing above it. Each is like the one
-// that it's in, and one that exists is left as it is. So a folder only gets its name once it has
-// its permissions, or a crash could leave it with the wrong ones for good.
-pub fn make_own(top: io.Folder, path: Str, durable: Bool = true) {
+// that it's in, and one that exists is left as it is. A crash may leave one with this user's umask,
+// but it's then empty, so a colleague can still remove it.
+pub fn make_temporary(top: io.Folder, path: Str) {
   if top.exists(path) { return }
-  make_own(top, parent(path), durable)
+  make_temporary(top, parent(path))
+  make_like(top, parent(path), path)
+}
+
+// The same for a folder that stays. It only gets its name once it has its permissions, or a crash
+// could leave it with the wrong ones for good.
+pub fn make_lasting(top: io.Folder, path: Str) {
+  if top.exists(path) { return }
+  make_lasting(top, parent(path))
 
   top.remove(places.new_folder, durable: false)
-  top.make_folders(places.new_folder, durable: false)
+  make_like(top, parent(path), places.new_folder)
+  top.sync(places.new_folder)
+  top.rename_new(places.new_folder, path) catch e { fail top.error(path, e.reason) }
+}
 
-  // Someone who can't give it that group can still work, though not share the site through it.
-  _ = copy_permissions(top.subfolder(parent(path)), top.subfolder(places.new_folder))
-  if durable { top.sync(places.new_folder) }
-  top.rename_new(places.new_folder, path, durable) catch e { fail top.error(path, e.reason) }
+// Someone who can't give a folder to the model's group can still work, though not share that work.
+fn make_like(top: io.Folder, model: Str, path: Str) {
+  top.make_folders(path, durable: false)
+  _ = copy_permissions(top.subfolder(model), top.subfolder(path))
 }
 
 // Returns false if the model's group matters, and this user can't give a folder to it.

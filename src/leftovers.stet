@@ -54,7 +54,7 @@ fn unused_refuge(top: io.Folder) -> Text {
 
 fn rescue(top: io.Folder, from: io.Folder, path: Str, refuge: Str) -> Text {
   kept = "{refuge}/{path}"
-  folders.make_own(top, tree_paths.parent(kept))
+  folders.make_lasting(top, tree_paths.parent(kept))
   from.rename_new(path, kept, into: top)
   kept
 }

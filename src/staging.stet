@@ -31,16 +31,14 @@ fn join(folder: Str, path: Str) -> Text {
 
 // Builds all that's new, and makes sure that it can go in, since there's no way back after that.
 pub fn prepare(top: io.Folder, work: Work, survey: Survey) {
-  top.make_folders(places.staging, durable: false)
+  folders.make_temporary(top, places.staging)
   check_can_swap(top)
   for folder in work.changed_folders(survey) { check_can_change(top, join(places.public, folder)) }
 
   for round in Round.all {
     staged = "{places.staging}/{round.name}"
-    top.make_folders(staged, durable: false)
-    for folder in parents(round.paths(work)) {
-      top.make_folders(join(staged, folder), durable: false)
-    }
+    folders.make_temporary(top, staged)
+    for folder in parents(round.paths(work)) { folders.make_temporary(top, join(staged, folder)) }
   }
 
   for path in work.to_archive {
@@ -62,7 +60,7 @@ pub fn prepare(top: io.Folder, work: Work, survey: Survey) {
   }
 
   for folder in parents(work.to_archive) {
-    folders.make_own(top, join(places.withdrawn, folder))
+    folders.make_lasting(top, join(places.withdrawn, folder))
     check_can_change(top, join(places.withdrawn, folder))
   }
 
@@ -72,7 +70,7 @@ pub fn prepare(top: io.Folder, work: Work, survey: Survey) {
 // Some file systems can't, such as NFS.
 fn check_can_swap(top: io.Folder) {
   (left, right) = ("{places.staging}/left", "{places.staging}/right")
-  for probe in [left, right] { top.make_folders(probe, durable: false) }
+  for probe in [left, right] { folders.make_temporary(top, probe) }
   if not top.swap(left, right, durable: false) {
     fail io.Error { path: "{top.name} (swapping two names in one step)", reason: :unsupported }
   }
