@@ -51,6 +51,7 @@ pub fn open_to_edit(path: Path) -> Site {
     files.read,
     io.Folder.open_to_edit,
     io.Folder.lock,
+    io.Folder.sync_all,
     io.Folder.sync_tree,
     leftovers.clear,
     Site.commit,
@@ -128,7 +129,7 @@ fn Site.recover(self) {
   }
 
   // What that run did may not be durable yet, and this one is about to rely on it.
-  @top.sync_tree()
+  @top.sync_tree() catch io.Error { reason: :denied, .. } { sync_readable_folders(@top) }
   was = @register()
   if pending is some(now) and not now.follows_from(was) {
     fail refused("{@top.name_of(places.pending)} doesn't follow from the register")
@@ -139,6 +140,19 @@ fn Site.recover(self) {
     Log.line("oldpaths: finishing a change that was interrupted")
     _ = @commit(Change { was, now, is_resumed: true })
   }
+}
+
+// A colleague's draft may be private, and so may a file that their run had only just made. Syncing
+// the folders is enough, since a run syncs each file before it puts it in place.
+fn sync_readable_folders(top: io.Folder) {
+  var unreadable = Set<Text>()
+  entries = top.walk(enter: _ => true, on_failure: (folder, e) => {
+    if e.reason is not :denied { fail e }
+    unreadable.add(folder)
+  })
+
+  readable = entries.filter(entry => entry.stat.kind == :folder and not unreadable.has(entry.name))
+  top.sync_all(readable.map(entry => entry.name) + [""])
 }
 
 fn Site.clear_leftovers(self, register: Register) {

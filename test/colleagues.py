@@ -173,18 +173,20 @@ def test_a_colleague_finishes_any_rescue():
         assert records() == ["register.json", "rescued"]
 
 
-def start_with_secrets():
+def start_with_secrets(secrets):
     start("h/1")
     Path("site/public/draft").touch()
-    give("site/public/draft", A, 0o600)
-    os.mkdir("site/oldpaths/withdrawn")
-    give("site/oldpaths/withdrawn", A, 0o700)
+    Path("site/oldpaths/withdrawn").mkdir()
+    for secret in secrets:
+        give(f"site/{secret}", A, 0o700)
 
 
 def test_what_a_colleague_may_not_read_does_not_stop_them():
-    for _ in kills(start_with_secrets, "move h g"):
-        succeed(B, *plan("move h g"))
-        assert visit("g/1") == "h/1" and records() == ["register.json", "withdrawn"]
+    file, folder = "public/draft", "oldpaths/withdrawn"
+    for secrets in [[file], [folder], [file, folder]]:
+        for _ in kills(lambda: start_with_secrets(secrets), "move h g"):
+            succeed(B, *plan("move h g"))
+            assert visit("g/1") == "h/1" and records() == ["register.json", "withdrawn"]
 
 
 def start_with_own_folder():
