@@ -33,6 +33,8 @@
 7. The audit passes only if every historical path reaches what it should.
 8. A withdrawal is final.
 9. A plan leaves alone every dataset that it doesn't name.
+10. Whatever one colleague's umask is, and wherever their run stops, another with the same rights can
+    carry on.
 
 ## Other rules
 - A path counts as published once it's in the register. A folder's link also exposes files that are
@@ -64,6 +66,9 @@
   as they are. For a user who can't give a folder to that group, it's made as any other of theirs.
 - Commands wait for each other. One that writes first finishes any interrupted change, and until
   then `audit`, `list` and a dry run refuse.
+- Leftovers that a user may not clear away are renamed to oldpaths/staging.set-aside-N or
+  exchange.set-aside-N, with a warning. The next change by someone who may clears them. Finishing a
+  change that was decided still takes the right to change its folders and link its datasets.
 - An interrupted change can't be finished while one of its datasets is missing, and nothing can be
   withdrawn until it is. So put a file at that path first, even an empty one.
 - If a site is copied without its hard links during a change, the change can't be finished until the

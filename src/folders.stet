@@ -1,4 +1,4 @@
-// Gives new folders their permissions, so that nobody's access depends on this user's umask.
+// Folders' permissions. Nobody's access to a new one depends on this user's umask.
 import file_details
 import io
 import unix { FileControl, FileInfo }
@@ -59,5 +59,12 @@ fn default_acl_of(folder: io.Folder) -> List<u8> {
     :ok(acl) => acl
     :failed(:missing | :unsupported) => []
     :failed(reason) => fail folder.error("", reason)
+  }
+}
+
+// Where the system can't be asked, a lack of permission shows when the change is made.
+pub fn check_can_write(top: io.Folder, path: Str) {
+  if FileControl.check_write_access_in(top.subfolder(path).handle, "", false) is :failed(reason) {
+    fail top.error(path, reason)
   }
 }

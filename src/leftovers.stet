@@ -7,15 +7,37 @@ import ./places
 import ./register { Register }
 import ./tree_paths
 
-// Returns the paths of the files that it rescued, which were someone else's or the only copy.
-pub fn clear(top: io.Folder, register: Register) -> List<Text> {
+pub fn clear(top: io.Folder, register: Register) {
   top.remove(places.new_folder, durable: false)
-  top.remove_tree(places.staging)
-  var rescued = List<Text>()
-  if not top.exists(places.exchange) { return rescued }
+  clear_or_set_aside(top, places.staging, folder => top.remove_tree(folder))
+  clear_or_set_aside(top, places.exchange, folder => clear_swapped_out(top, folder, register))
+}
 
-  for round in top.list_names(places.exchange) {
-    swapped_out = top.subfolder("{places.exchange}/{round}")
+// A colleague's run may have staged or swapped out a folder that only they can write. That mustn't
+// hold up everyone else, so it's set aside, and each later change tries it again.
+fn clear_or_set_aside(top: io.Folder, place: Str, remove: fn(Str) fails io.Error) {
+  aside = place + places.set_aside
+  for name in top.list_names(places.records) {
+    folder: Text = "{places.records}/{name}"
+    if folder.starts_with(aside) {
+      remove(folder) catch io.Error { reason: :denied, .. } {}
+    }
+  }
+
+  remove(place) catch io.Error { reason: :denied, .. } {
+    kept = unused(top, aside)
+    top.rename_new(place, kept)
+    Log.line("oldpaths: you may not clear away all that a run left, so it's set aside as {kept}")
+  }
+}
+
+// It rescues the files that were someone else's or the only copy. Each round's are kept together,
+// and apart from any that had the same paths before.
+fn clear_swapped_out(top: io.Folder, exchange: Str, register: Register) {
+  if not top.exists(exchange) { return }
+
+  for round in top.list_names(exchange) {
+    swapped_out = top.subfolder("{exchange}/{round}")
     var refuge: Text? = none
 
     // In reverse, what's in a folder comes before the folder.
@@ -23,17 +45,16 @@ pub fn clear(top: io.Folder, register: Register) -> List<Text> {
       if is_disposable(swapped_out, entry, register) {
         swapped_out.remove(entry.name, durable: false)
       } else {
-        folder = refuge else unused_refuge(top)
-        rescued.push(rescue(top, swapped_out, entry.name, folder))
+        folder = refuge else unused(top, "{places.rescued}/")
+        rescue(top, swapped_out, entry.name, folder)
         refuge = folder
       }
     }
 
-    top.remove("{places.exchange}/{round}", durable: false)
+    top.remove("{exchange}/{round}", durable: false)
   }
 
-  top.remove(places.exchange)
-  rescued
+  top.remove(exchange)
 }
 
 // Removing a folder fails unless it's empty.
@@ -45,16 +66,19 @@ fn is_disposable(folder: io.Folder, entry: io.Entry, register: Register) -> Bool
   has_other_name or contents.is_notice(folder, entry, register)
 }
 
-// Each round's files are kept together, and apart from any that had the same paths before.
-fn unused_refuge(top: io.Folder) -> Text {
+// `prefix` and the first number that makes a free path of it.
+fn unused(top: io.Folder, prefix: Str) -> Text {
   var number = 1
-  while top.exists("{places.rescued}/{number}") { number += 1 }
-  "{places.rescued}/{number}"
+  while top.exists("{prefix}{number}") { number += 1 }
+  "{prefix}{number}"
 }
 
-fn rescue(top: io.Folder, from: io.Folder, path: Str, refuge: Str) -> Text {
+fn rescue(top: io.Folder, from: io.Folder, path: Str, refuge: Str) {
+  // Otherwise each try by someone who may not would leave another empty refuge.
+  folders.check_can_write(from, tree_paths.parent(path))
+
   kept = "{refuge}/{path}"
   folders.make_lasting(top, tree_paths.parent(kept))
   from.rename_new(path, kept, into: top)
-  kept
+  Log.line("oldpaths: a file was saved in the tree during a change, and is kept as {kept}")
 }

@@ -15,6 +15,10 @@ pub const staging = "{records}/staging"
 // The same once the change is decided. It's swapped with what's in the tree, which is left here.
 pub const exchange = "{records}/exchange"
 
+// A staging or exchange folder that a user may not clear away gets this and a number after its
+// name.
+pub const set_aside = ".set-aside-"
+
 // Files that someone put in the tree just as their place was swapped out.
 pub const rescued = "{records}/rescued"
 

@@ -113,7 +113,7 @@ pub fn Site.commit(self, change: Change) -> Work {
     if not change.is_resumed { staging.save_pending(@top, change.now.encode()) }
     staging.put_in_place(@top, to_do)
     @top.rename(places.pending, places.register)
-    @clear_leftovers(change.now)
+    leftovers.clear(@top, change.now)
   } catch cause {
     fail Interrupted { cause }
   }
@@ -135,7 +135,7 @@ fn Site.recover(self) {
     fail refused("{@top.name_of(places.pending)} doesn't follow from the register")
   }
 
-  @clear_leftovers(pending else was)
+  leftovers.clear(@top, pending else was)
   if pending is some(now) {
     Log.line("oldpaths: finishing a change that was interrupted")
     _ = @commit(Change { was, now, is_resumed: true })
@@ -153,10 +153,4 @@ fn sync_readable_folders(top: io.Folder) {
 
   readable = entries.filter(entry => entry.stat.kind == :folder and not unreadable.has(entry.name))
   top.sync_all(readable.map(entry => entry.name) + [""])
-}
-
-fn Site.clear_leftovers(self, register: Register) {
-  for path in leftovers.clear(@top, register) {
-    Log.line("oldpaths: a file was saved in the tree during a change, and is kept as {path}")
-  }
 }

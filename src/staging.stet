@@ -2,7 +2,6 @@
 // does no harm. Each piece then goes in by one atomic rename or swap.
 import file_details
 import io
-import unix { FileControl }
 import ./folders
 import ./places
 import ./tree_paths { parent }
@@ -79,15 +78,11 @@ fn check_can_swap(top: io.Folder) {
 }
 
 fn check_can_change(top: io.Folder, path: Str) {
-  folder = top.subfolder(path)
-  if folder.stat()?.device != top.stat(places.staging)?.device {
+  if top.subfolder(path).stat()?.device != top.stat(places.staging)?.device {
     fail top.error(path, :cross_device)
   }
 
-  // Where the system can't be asked, a lack of permission shows when the change is made.
-  if FileControl.check_write_access_in(folder.handle, "", false) is :failed(reason) {
-    fail top.error(path, reason)
-  }
+  folders.check_can_write(top, path)
 }
 
 // The pending register gets the permissions of the one that it will replace, so that this user's

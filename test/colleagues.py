@@ -209,6 +209,20 @@ def test_a_move_that_only_one_colleague_could_make_holds_up_nothing_else():
         assert visit("mine/1") == "mine/1" and records() == ["register.json"]
 
 
+def test_an_earlier_versions_leftovers_are_set_aside_and_no_file_is_lost():
+    start_with_upload()
+    os.makedirs("site/oldpaths/staging/links")
+    for folder in Path("site/oldpaths").glob("*/**/"):
+        give(folder, A, 0o2755)
+
+    warnings = succeed(B, *plan("move h g")).stderr
+    assert "oldpaths/staging.set-aside-1" in warnings and "oldpaths/exchange.set-aside-1" in warnings
+    assert succeed(B, "repair", "site").stderr == ""
+    assert "oldpaths/rescued/1/h/new/draft" in succeed(A, "repair", "site").stderr
+    assert Path("site/oldpaths/rescued/1/h/new/draft").read_text() == "precious"
+    assert records() == ["register.json", "rescued"]
+
+
 if os.geteuid() != 0:
     skip("only root can give files to other users")
 if not shutil.which("strace"):
