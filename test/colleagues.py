@@ -21,6 +21,7 @@ REAL_USERS = os.environ.get("REAL_USERS") == "1"
 OFFICE, A, B = 61000, 61001, 61002
 GROUP = 61000 if REAL_USERS else os.getgid()
 PR_SET_SECUREBITS, SECBIT_NOROOT = 28, 1
+HARD_LINKS_ARE_PROTECTED = Path("/proc/sys/fs/protected_hardlinks").read_text() == "1\n"
 
 # The system calls that change something on the disk.
 CHANGES = "/^(mkdir|f?chmod|f?chown|f(set|remove)xattr|(sym|un)?link|rename|p?write)"
@@ -94,6 +95,11 @@ def records():
     return sorted(os.listdir("site/oldpaths"))
 
 
+def complaint_about(location):
+    advice = "you must own this dataset, or be able to read and write it"
+    return f"oldpaths: {location} ({advice}): access is denied\n"
+
+
 def kills(set_up, plan_text, umask=0o022):
     """Yields once for each change that A's run makes, with a new site where it was killed there."""
 
@@ -131,7 +137,7 @@ def test_a_failed_move_can_be_cleared_away():
     start("h/1", "locked/2")
     give("site/public/locked", OFFICE, 0o2755)
     give("site/public/h/1", B, 0o644)
-    for failing in ["move locked g", "move h g"]:
+    for failing in ["move locked g"] + ["move h g"] * HARD_LINKS_ARE_PROTECTED:
         assert run(A, ["./oldpaths", *plan(failing)]).returncode == 3
         succeed(B, "repair", "site")
         assert records() == ["register.json"]
@@ -221,6 +227,15 @@ def test_an_earlier_versions_leftovers_are_set_aside_and_no_file_is_lost():
     assert "oldpaths/rescued/1/h/new/draft" in succeed(A, "repair", "site").stderr
     assert Path("site/oldpaths/rescued/1/h/new/draft").read_text() == "precious"
     assert records() == ["register.json", "rescued"]
+
+
+def test_a_dataset_that_can_not_be_linked_is_named():
+    if not HARD_LINKS_ARE_PROTECTED:
+        return
+
+    start("h/1", mode=0o644)
+    refused = run(B, ["./oldpaths", *plan("move h g")])
+    assert (refused.returncode, refused.stderr) == (3, complaint_about("h/1")), refused.stderr
 
 
 if os.geteuid() != 0:
