@@ -238,6 +238,32 @@ def test_a_dataset_that_can_not_be_linked_is_named():
     assert (refused.returncode, refused.stderr) == (3, complaint_about("h/1")), refused.stderr
 
 
+def tree_and_register():
+    tree = {path: path.lstat().st_ino for path in Path("site/public").rglob("*")}
+    return tree, Path("site/oldpaths/register.json").read_bytes()
+
+
+def test_any_plan_names_the_dataset_that_stops_it_and_the_advice_works():
+    if not HARD_LINKS_ARE_PROTECTED:
+        return
+
+    plans = ["move old g", "move old/c c", "move old h/s", "withdraw old why", "move old/c h/s/c"]
+    mends = [(B, 0o444), (A, 0o664)]
+    for plan_text, mode, mend in itertools.product(plans, [0o644, 0o620, 0o600], mends):
+        start_with_history()
+        give("site/public/old/c", A, mode)
+        before = tree_and_register()
+        refused = run(B, ["./oldpaths", *plan(plan_text)])
+        assert (refused.returncode, refused.stderr) == (3, complaint_about("old/c")), refused.stderr
+        assert tree_and_register() == before
+
+        # A dry run doesn't try permissions, and the plan doesn't count as applied.
+        assert "dry run: " in succeed(B, *plan(plan_text), "--dry-run").stdout
+        give("site/public/old/c", *mend)
+        assert "applied: " in succeed(B, *plan(plan_text)).stdout
+        succeed(B, "audit", "site")
+
+
 if os.geteuid() != 0:
     skip("only root can give files to other users")
 if not shutil.which("strace"):
