@@ -93,8 +93,13 @@ pub fn save_pending(top: io.Folder, encoded: Str) {
   top.rename_new(draft, places.pending)
 }
 
+// Linux protects hard links, and the failure would name the staged path, which nobody can mend.
 fn stage_file(top: io.Folder, from: Str, staged: Str) {
-  file_details.make_hard_link_in(top, join(places.public, from), staged)
+  dataset = join(places.public, from)
+  file_details.make_hard_link_in(top, dataset, staged) catch io.Error { reason: :denied, .. } {
+    advice = "you must own this dataset, or be able to read and write it"
+    fail io.Error { path: "{from} ({advice})", reason: :denied }
+  }
 }
 
 // The web server has to be able to read a new folder, whatever this user's umask and group are.
