@@ -5,8 +5,8 @@ import server/scenarios {
   CommandResult, main_host, read_file, remove_file, run_command, write_file,
 }
 import ./scenes {
-  apply, by_hand, listing, publish, refusal, save_through_links, succeed, try_plan, visit,
-  with_site,
+  apply, by_hand, listing, publish, refusal, repeat_refusal, save_through_links, succeed, try_plan,
+  visit, with_site,
 }
 
 test "publish registers each new file once" with scenarios {
@@ -128,7 +128,43 @@ test "a plan that's run twice in a row is applied once" with scenarios {
     expect listing() == ["a/old/x", "a/x -> old/x"]
 
     publish(["a/y"])
-    expect apply("move a a/old").ends_with("applied: 2 moved, 0 withdrawn\n")
+    expect try_plan("move a a/old") == repeat_refusal()
+    expect apply("move a a/old  # again").ends_with("applied: 2 moved, 0 withdrawn\n")
+  })
+}
+
+test "a plan is never applied again, under any name, until a comment makes it a new one"
+    with scenarios {
+  with_site(["reports/a.csv"], () => {
+    year = "move reports reports/2026\n"
+    expect apply(year)
+      == "link reports/a.csv -> reports/2026/a.csv\napplied: 1 moved, 0 withdrawn\n"
+    write_file("site/public/news.csv", "day,headline\n")
+    expect succeed("publish site") == "publish news.csv\npublished 1 dataset\n"
+    expect try_plan(year) == repeat_refusal()
+
+    expect apply("move news.csv press/news.csv\n")
+      == "link news.csv -> press/news.csv\napplied: 1 moved, 0 withdrawn\n"
+    write_file("copy.plan", year)
+    expect run_command("apply site copy.plan --dry-run") == repeat_refusal()
+
+    expect apply("# Yes, once more.\n{year}")
+      == "link reports/a.csv -> reports/2026/2026/a.csv\n"
+        + "link reports/2026/a.csv -> reports/2026/2026/a.csv\n"
+        + "applied: 1 moved, 0 withdrawn\n"
+  })
+}
+
+test "a refused plan and a dry run don't count as applied" with scenarios {
+  with_site([], () => {
+    expect try_plan("move a b") == refusal("line 1 of the plan: a isn't published")
+    publish(["a/x"])
+    write_file("site/public/b", "draft")
+    expect try_plan("move a b") == refusal("b is in the way, and isn't what was published there")
+    remove_file("site/public/b")
+    _ = succeed("apply site plan --dry-run")
+    publish(["c"])
+    expect apply("move a b") == "link a -> b\napplied: 1 moved, 0 withdrawn\n"
   })
 }
 

@@ -30,6 +30,10 @@ pub fn refusal(message: Str) -> CommandResult {
   CommandResult { exit_code: 1, stderr: "oldpaths: {message}\n" }
 }
 
+pub fn repeat_refusal() -> CommandResult {
+  refusal("this plan was already applied. To apply it again, change a comment, which makes it a new plan")
+}
+
 pub fn try_plan(plan_text: Str) -> CommandResult {
   write_file("plan", plan_text)
   run_command("apply site plan")
