@@ -8,7 +8,7 @@ import server/scenarios {
 }
 import ./contents
 import ./main
-import ./scenes { apply, by_hand, listing, refusal, succeed, try_plan, visit, with_site }
+import ./scenes { apply, by_hand, listing, refusal, repeat_refusal, succeed, try_plan, visit, with_site }
 
 // The plan expands two links, collapses a folder, moves a file back, and withdraws one as it moves.
 fn with_plan_ready(scene: fn()) {
@@ -349,5 +349,31 @@ test "wherever a change is killed, a dataset that's then lost can be withdrawn a
     location = succeed("list site a/x").trim().cut_last('\t').1 else panic("it has columns")
     _ = apply("withdraw {location} lost")
     _ = succeed("audit site")
+  })
+}
+
+test "wherever a plan is killed, and whichever command comes next, it's carried out once"
+    with scenarios {
+  with_site(["a/x", "b"], () => {
+    write_file("plan", "move a a/old")
+    write_file("other", "move b c")
+    next = each("publish site", "apply site other", "revise site b", "repair site")
+    operation = each(1..=400)
+    (_, killed) = sim.pause_at_file_operation(
+      operation,
+      1m,
+      () => run_command("apply site plan"),
+      caller => sim.kill(caller),
+    )
+
+    if operation == 400 { expect killed is none }  // So no operation was left out.
+    write_file("site/public/news", "new")
+    expect run_command(next).exit_code == 0
+    _ = succeed("publish site")
+
+    was_applied = visit("a/old/x") == "a/x"
+    again = run_command("apply site plan")
+    if was_applied { expect again == repeat_refusal() } else { expect again.exit_code == 0 }
+    expect succeed("list site a/x") == "a/x\t2027-03-01\tmoved\ta/old/x\n"
   })
 }

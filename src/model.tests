@@ -1,6 +1,6 @@
 // Years of generated reorganizations, checked after each against a plain model of the spec.
-import server/scenarios { read_file, run_command, write_file }
-import ./scenes { by_hand, listing, save_through_links, succeed, visit, with_site }
+import server/scenarios { CommandResult, read_file, run_command, write_file }
+import ./scenes { by_hand, listing, repeat_refusal, save_through_links, succeed, visit, with_site }
 
 // With few names, moves often meet each other's old paths.
 pub type Name = a | b | c
@@ -12,13 +12,14 @@ pub type Lines = List<Line> where 1 <= it.size <= 4
 
 // Most long plans have a line that's refused, so `fair_plan` leaves those lines out.
 // A new file goes in any folder that ever existed. If there's a link on the way, `publish` follows
-// it, and `publish_over_link` removes it first.
+// it, and `publish_over_link` removes it first. `repeat` runs a plan that was applied before.
 pub type Step =
   | plan(Lines)
   | fair_plan(Lines)
   | publish(u8, Place)
   | publish_over_link(u8, Place)
   | revise(u8)
+  | repeat(u8)
 
 type History = List<Step> where it.size <= 12
 
@@ -33,6 +34,9 @@ pub data Withdrawal { reason: Text, archived_at: Text }
 
 // `outcome` is none if the plan has to be refused.
 pub data Plan { text: Text, outcome: List<Dataset>? }
+
+// The text of each plan that was applied, and how many datasets there were at the latest.
+data Applied { plans: List<Text> = [], datasets: Int = 0 }
 
 fn is_inside(path: Str, folder: Str) -> Bool { path.starts_with(folder + "/") }
 fn is_within(path: Str, place: Str) -> Bool { path == place or is_inside(path, place) }
@@ -122,7 +126,7 @@ pub fn site_state() -> (List<Text>, Text?) {
   (listing(""), read_file("site/oldpaths/register.json"))
 }
 
-fn carry_out(edit datasets: List<Dataset>, plan: Plan) {
+fn carry_out(edit datasets: List<Dataset>, edit applied: Applied, plan: Plan) {
   exit_code = if plan.outcome is none { 1 } else { 0 }
   before = site_state()
   write_file("plan", plan.text)
@@ -130,7 +134,28 @@ fn carry_out(edit datasets: List<Dataset>, plan: Plan) {
   expect site_state() == before
 
   expect run_command("apply site plan").exit_code == exit_code
-  if plan.outcome is some(outcome) { datasets = outcome } else { expect site_state() == before }
+  if plan.outcome is some(outcome) {
+    datasets = outcome
+    applied = Applied { plans: applied.plans + [plan.text], datasets: datasets.size }
+  } else {
+    expect site_state() == before
+  }
+}
+
+fn repeat(datasets: [Dataset], applied: Applied, number: u8) {
+  if applied.plans.is_empty() { return }
+  text = pick(applied.plans, number)
+  expected = if applied.plans.last() == text and applied.datasets == datasets.size {
+    CommandResult { exit_code: 0, stdout: "this plan is already applied\n" }
+  } else {
+    repeat_refusal()
+  }
+
+  before = site_state()
+  write_file("plan", text)
+  expect run_command("apply site plan --dry-run") == expected
+  expect run_command("apply site plan") == expected
+  expect site_state() == before
 }
 
 // Each file holds its own first path, until it's revised.
@@ -189,15 +214,17 @@ fn revise(edit datasets: List<Dataset>, place: Str, number: Int) {
   _ = succeed("revise site {place}")
 }
 
-fn take_step(edit datasets: List<Dataset>, number: Int, step: Step) {
+fn take_step(edit datasets: List<Dataset>, edit applied: Applied, number: Int, step: Step) {
   match step {
-    :plan(lines) => carry_out(edit datasets, write_plan(datasets, lines, number, is_fair: false))
+    :plan(lines) =>
+      carry_out(edit datasets, edit applied, write_plan(datasets, lines, number, is_fair: false))
     :fair_plan(lines) =>
-      carry_out(edit datasets, write_plan(datasets, lines, number, is_fair: true))
+      carry_out(edit datasets, edit applied, write_plan(datasets, lines, number, is_fair: true))
     :publish(folder, place) => publish_through_links(edit datasets, below(datasets, folder, place))
     :publish_over_link(folder, place) =>
       publish_over_link(edit datasets, below(datasets, folder, place))
     :revise(place) => revise(edit datasets, pick(current_places(datasets), place), number)
+    :repeat(plan) => repeat(datasets, applied, plan)
   }
 }
 
@@ -278,9 +305,9 @@ fn expected_list(datasets: [Dataset]) -> Text {
 pub fn with_history(history: [Step], scene: fn([Dataset])) {
   first_paths = ["a/a/a", "a/a/b", "a/b/c", "a/x", "b/y"]
   with_site(first_paths, () => {
-    var datasets = first_paths.map(path => new_dataset(path))
+    var datasets = first_paths.map(path => new_dataset(path)), applied = Applied {}
     for number, step in history {
-      take_step(edit datasets, number, step)
+      take_step(edit datasets, edit applied, number, step)
       expect_rules_hold(datasets)
     }
 
