@@ -11,10 +11,6 @@
 - **Is a path that only a folder's link exposes a promise?** After `move a b`, a new b/new can be
   read as a/new too, and someone may cite that. Here it isn't published, so it may stop working, or
   be given to another dataset. Registering such paths would keep them, and use up their names.
-- **Should a plan ever be applied twice?** Here it is, if a file was published or another plan was
-  applied in between. So if a scheduled `publish` finishes an interrupted `move a a/old` and adds a
-  file, running the plan again gives a/old/old. Refusing every repeat would mean that a yearly plan
-  needs a new comment each time.
 - **May two links form a loop?** `move health/stats stats` and `move stats/health health` each leave
   one link, as the spec asks. Every path works, but a mirror that follows links finds
   health/stats/health/stats and so on. Individual links would avoid that.
@@ -35,6 +31,7 @@
 9. A plan leaves alone every dataset that it doesn't name.
 10. Whatever one colleague's umask is, and wherever their run stops, another with the same rights can
     carry on.
+11. No plan is carried out twice.
 
 ## Other rules
 - A path counts as published once it's in the register. A folder's link also exposes files that are
@@ -47,7 +44,10 @@
 - Moving a folder to one that exists merges them. A dataset may move back to a path of its own.
 - A plan names things by where they are at that line. A place that a dataset only passes through
   isn't published, but no other dataset may use it in the same plan.
-- Applying the latest plan again does nothing, unless something has been published since.
+- A plan whose exact bytes were ever applied is refused, also in a dry run. The latest one, with
+  nothing published since, instead does nothing and succeeds. A refused plan or a dry run doesn't
+  count as applied, and an interrupted one counts once any command finishes it.
+- A register from an earlier version records only its latest plan, if any. The others count as new.
 - A folder whose contents moved into a folder above it keeps individual links, since one link would
   make an endless tree for anyone who mirrors it.
 - A notice stands at the dataset's own path, gives the reason and the date in UTC, and moves with

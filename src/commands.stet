@@ -85,12 +85,17 @@ pub fn apply(path: Path, plan_file: Path, is_dry_run: Bool) {
   // After a crash, it's safe to run the same command again without knowing how far it got.
   plan_sha256 = contents.fingerprint_of_bytes(plan_text)
   if was.last_plan == plan_sha256 { return say("this plan is already applied") }
+  if was.plans.has(plan_sha256) {
+    fail refused(
+      "this plan was already applied. To apply it again, change a comment, which makes it a new plan"
+    )
+  }
 
   var now = plan.apply(was, plan.parse(plan_text), time.date(Clock.now())) catch e {
     fail refused("{e}")
   }
 
-  now.last_plan = plan_sha256
+  now.record_plan(plan_sha256)
 
   change = Change { was, now }
   show(if is_dry_run { opened.preview(change) } else { opened.commit(change) })

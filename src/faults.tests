@@ -8,7 +8,9 @@ import server/scenarios {
 }
 import ./contents
 import ./main
-import ./scenes { apply, by_hand, listing, refusal, repeat_refusal, succeed, try_plan, visit, with_site }
+import ./scenes {
+  apply, by_hand, listing, refusal, repeat_refusal, succeed, try_plan, visit, with_site,
+}
 
 // The plan expands two links, collapses a folder, moves a file back, and withdraws one as it moves.
 fn with_plan_ready(scene: fn()) {

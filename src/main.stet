@@ -16,8 +16,9 @@ claim never uses files except [
   site.Site.commit,
 ]
 
-// No change forgets a path, gives one to another dataset or undoes a withdrawal. That's judged
-// against the register that was read from the disk, whatever a command says that it began with.
+// No change forgets a path or a plan, gives a path to another dataset or undoes a withdrawal.
+// That's judged against the register that was read from the disk, whatever a command says that it
+// began with.
 claim before site.Site.commit(_, change) {
   last site.Site.register returned saved and change.now.follows_from(saved)
 }

@@ -4,6 +4,7 @@ import io
 import server/scenarios {
   CommandResult, main_host, read_file, remove_file, run_command, write_file,
 }
+import ./contents
 import ./scenes {
   apply, by_hand, listing, publish, refusal, repeat_refusal, save_through_links, succeed, try_plan,
   visit, with_site,
@@ -165,6 +166,35 @@ test "a refused plan and a dry run don't count as applied" with scenarios {
     _ = succeed("apply site plan --dry-run")
     publish(["c"])
     expect apply("move a b") == "link a -> b\napplied: 1 moved, 0 withdrawn\n"
+  })
+}
+
+// A register of the one dataset a/x, as it was saved before it had a list of plans.
+fn earlier_register(latest_plan: Str) -> Text {
+  (file, plan) = (contents.fingerprint_of_bytes("a/x"), contents.fingerprint_of_bytes(latest_plan))
+  `{"datasets":[{"location":"a/x","sha256":"FILE"}],`.replace("FILE", file)
+    + `"paths":{"a/x":{"dataset":0,"since":"2027-03-01"}},"last_plan":"PLAN"}`.replace("PLAN", plan)
+}
+
+test "an earlier version's register opens, and the one plan that it records stays applied"
+    with scenarios {
+  with_site(["a/x"], () => {
+    write_file("site/oldpaths/register.json", earlier_register("move a a/old"))
+    expect apply("move a a/old") == "this plan is already applied\n"
+    publish(["b"])
+    expect try_plan("move a a/old") == repeat_refusal()
+    expect apply("move b c") == "link b -> c\napplied: 1 moved, 0 withdrawn\n"
+  })
+}
+
+test "an earlier version's interrupted change is finished, and neither plan is forgotten"
+    with scenarios {
+  with_site(["a/x"], () => {
+    write_file("site/oldpaths/register.json", earlier_register("# first"))
+    write_file("site/oldpaths/pending.json", earlier_register("# second"))
+    expect run_command("repair site").exit_code == 0
+    publish(["b"])
+    expect try_plan(each("# first", "# second")) == repeat_refusal()
   })
 }
 

@@ -14,8 +14,11 @@ pub type Register {
   pub readonly datasets: List<Dataset> = [],
   pub readonly paths: Map<Text, Publication> = Map(),
 
-  // The fingerprint of the latest plan, unless a dataset has been published since.
-  pub last_plan: Text? = none,
+  // The fingerprint of each plan that was applied.
+  pub readonly plans: Set<Text> = Set(),
+
+  // That of the latest, unless a dataset has been published since.
+  pub readonly last_plan: Text? = none,
 
   // Every folder that ever held a published path, with the full paths of what was directly in it.
   // It's an index of `paths`, and isn't saved.
@@ -33,6 +36,10 @@ pub type Register {
   // No path is ever forgotten, or given to another dataset.
   claim every method {
     every path, publication in old @paths { @paths.get(path) == publication }
+  }
+  // No plan is ever forgotten.
+  claim every method {
+    every plan in old @plans { @plans.has(plan) }
   }
   // A withdrawal is final.
   claim every method {
@@ -78,6 +85,7 @@ pub proof fn is_never_nested(register: Register, path: Str, other: Str) {
 type Saved {
   datasets: List<Dataset> = [],
   paths: Map<Text, Publication> = Map(),
+  plans: Set<Text> = Set(),
   last_plan: Text? = none,
 }
   claim every _, publication in @paths { publication.dataset < @datasets.size }
@@ -130,7 +138,11 @@ pub fn Register.follows_from(self, earlier: Register) -> Bool {
     }
   }
 
-  @keeps_paths_of(earlier) and @keeps_notices_of(earlier)
+  claim if result {
+    every plan in earlier.plans { @plans.has(plan) }
+  }
+
+  @keeps_paths_of(earlier) and @keeps_notices_of(earlier) and @plans.has_all(earlier.plans)
 }
 
 fn Register.keeps_paths_of(self, earlier: Register) -> Bool {
@@ -268,6 +280,13 @@ pub fn Register.withdraw(edit self, id: Size, notice: Str) {
   if @datasets[id].notice is none { @datasets[id].notice = notice }
 }
 
+pub fn Register.record_plan(edit self, sha256: Str) {
+  @plans.add(sha256)
+  @last_plan = sha256
+}
+
+pub fn Register.remember_plans_of(edit self, earlier: Register) { @plans.add_all(earlier.plans) }
+
 // Indexes a new path. It fails, and changes nothing, if a file there couldn't stand beside the
 // paths that are already published.
 fn add_to_folders(edit folders: Map<Text, List<Text>>, paths: Map<Text, Publication>, path: Str) {
@@ -315,13 +334,18 @@ fn add_to_folders(edit folders: Map<Text, List<Text>>, paths: Map<Text, Publicat
 }
 
 pub fn Register.encode(self) -> Text {
-  json.encode(Saved { datasets: @datasets, paths: @paths, last_plan: @last_plan }) + "\n"
+  json.encode(Saved { datasets: @datasets, paths: @paths, plans: @plans, last_plan: @last_plan })
+    + "\n"
 }
 
 // Fails on a register that breaks any of the rules above, as one that was edited by hand may.
 pub fn decode(saved: [u8]) -> Register {
-  Saved { datasets, paths, last_plan } = json.decode_saved<Saved>(saved)
+  Saved { datasets, paths, plans, last_plan } = json.decode_saved<Saved>(saved)
   var folders = Map<Text, List<Text>>()
   for path, _ in paths { add_to_folders(edit folders, paths, path) }
-  Register { datasets, paths, last_plan, folders }
+  var register = Register { datasets, paths, plans, folders }
+
+  // An earlier version recorded only this one.
+  if last_plan is some(plan) { register.record_plan(plan) }
+  register
 }

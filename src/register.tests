@@ -31,7 +31,7 @@ test "a register reads back whole, with its folders" {
   var register = published(["a/x", "a/s/y"])
   register.relocate(0, "b/x", today)
   register.withdraw(1, "gone")
-  register.last_plan = "plan"
+  for plan in ["first", "second"] { register.record_plan(plan) }
   expect decode(register.encode()) == register
 }
 

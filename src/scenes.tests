@@ -31,7 +31,9 @@ pub fn refusal(message: Str) -> CommandResult {
 }
 
 pub fn repeat_refusal() -> CommandResult {
-  refusal("this plan was already applied. To apply it again, change a comment, which makes it a new plan")
+  refusal(
+    "this plan was already applied. To apply it again, change a comment, which makes it a new plan"
+  )
 }
 
 pub fn try_plan(plan_text: Str) -> CommandResult {

@@ -101,7 +101,7 @@ pub fn Site.commit(self, change: Change) -> Work {
   }
 
   // The tree isn't touched until the change is decided, and the register is replaced after that.
-  claim before staging.put_in_place(_, _) { change.is_resumed or staging.save_pending returned _ }
+  claim before staging.put_in_place(_, _) { staging.save_pending returned _ }
   claim before io.Folder.rename(_, _, to) {
     to != places.register or staging.put_in_place returned _
   }
@@ -110,7 +110,7 @@ pub fn Site.commit(self, change: Change) -> Work {
   to_do = work_for(change, found)
   staging.prepare(@top, to_do, found)
   {
-    if not change.is_resumed { staging.save_pending(@top, change.now.encode()) }
+    staging.save_pending(@top, change.now.encode())
     staging.put_in_place(@top, to_do)
     @top.rename(places.pending, places.register)
     leftovers.clear(@top, change.now)
@@ -123,7 +123,7 @@ pub fn Site.commit(self, change: Change) -> Work {
 
 // Finishes or clears away whatever an earlier run left.
 fn Site.recover(self) {
-  pending = @read_register(places.pending)
+  var pending = @read_register(places.pending)
   if pending is none and not (@top.exists(places.staging) or @top.exists(places.exchange)) {
     return
   }
@@ -131,6 +131,9 @@ fn Site.recover(self) {
   // What that run did may not be durable yet, and this one is about to rely on it.
   @top.sync_tree() catch io.Error { reason: :denied, .. } { sync_readable_folders(@top) }
   was = @register()
+
+  // An earlier version's pending register lacks the plan before its own.
+  if edit pending is some(now) { now.remember_plans_of(was) }
   if pending is some(now) and not now.follows_from(was) {
     fail refused("{@top.name_of(places.pending)} doesn't follow from the register")
   }

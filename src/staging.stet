@@ -86,11 +86,11 @@ fn check_can_change(top: io.Folder, path: Str) {
 }
 
 // The pending register gets the permissions of the one that it will replace, so that this user's
-// umask doesn't lock colleagues out.
+// umask doesn't lock colleagues out. A change that's resumed saves it again.
 pub fn save_pending(top: io.Folder, encoded: Str) {
   draft: Text = "{places.staging}/register.json"
   top.stage(places.register, encoded, at: draft)
-  top.rename_new(draft, places.pending)
+  top.rename(draft, places.pending)
 }
 
 // Linux protects hard links, and the failure would name the staged path, which nobody can mend.
