@@ -78,6 +78,19 @@ pub fn apply(path: Path, plan_file: Path, is_dry_run: Bool) {
         and identical(planned.paths, change.now.paths))
   }
 
+  // A plan is only carried out if the saved register doesn't record it, and the new one does.
+  claim before plan.parse(text) {
+    last contents.fingerprint_of_bytes(hashed) returned _ and hashed == text.bytes
+  }
+
+  claim before site.Site.commit(_, change) {
+    change.is_resumed
+      or (last contents.fingerprint_of_bytes returned sha256
+        and last site.Site.register returned saved
+        and not saved.plans.has(sha256)
+        and change.now.plans.has(sha256))
+  }
+
   plan_text = system.decode_file_name(io.read(plan_file))
   opened = if is_dry_run { site.open_to_read(path) } else { site.open_to_edit(path) }
   was = opened.register()
