@@ -38,7 +38,7 @@ def give_up_privileges():
 
 
 def hand_over(owner, heir):
-    for path in Path("site").rglob("*"):
+    for path in [Path("site"), *Path("site").rglob("*")]:
         if path.lstat().st_uid == owner:
             os.lchown(path, heir, -1)
 
@@ -262,6 +262,19 @@ def test_any_plan_names_the_dataset_that_stops_it_and_the_advice_works():
         give("site/public/old/c", *mend)
         assert "applied: " in succeed(B, *plan(plan_text)).stdout
         succeed(B, "audit", "site")
+
+
+def test_an_owner_outside_the_sites_group_keeps_the_tree_in_that_group():
+    web_server = 61033
+    for mode in [0o2750, 0o2755]:
+        start("h/1", "h/2")
+        for path in [Path("site"), *Path("site").rglob("*")]:
+            os.chown(path, A, web_server)
+            os.chmod(path, mode if path.is_dir() else 0o640)
+
+        succeed(A, *plan("withdraw h/2 why\nmove h g"))
+        for path in ["public/g", "oldpaths/register.json", "oldpaths/withdrawn/h"]:
+            assert os.stat(f"site/{path}").st_gid == web_server, f"{path} has another group"
 
 
 if os.geteuid() != 0:
