@@ -63,7 +63,7 @@
   nearest one above it. In a tie, the first by name wins. Anyone can read a notice.
 - A folder that the program makes below oldpaths/ for its own use takes the group, permissions and
   ACLs of the one that it's made in, whatever the umask. Existing withdrawn and rescued folders stay
-  as they are. For a user who can't give a folder to that group, it's made as any other of theirs.
+  as they are. A user who isn't in that group may not be able to do this, and then gets their umask.
 - Commands wait for each other. One that writes first finishes any interrupted change, and until
   then `audit`, `list` and a dry run refuse.
 - Leftovers that a user may not clear away are renamed to oldpaths/staging.set-aside-N or

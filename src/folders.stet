@@ -28,10 +28,21 @@ pub fn make_lasting(top: io.Folder, path: Str) {
   top.rename_new(places.new_folder, path) catch e { fail top.error(path, e.reason) }
 }
 
-// Someone who can't give a folder to the model's group can still work, though not share that work.
-fn make_like(top: io.Folder, model: Str, path: Str) {
+fn make_like(top: io.Folder, model_path: Str, path: Str) {
   top.make_folders(path, durable: false)
-  _ = copy_permissions(top.subfolder(model), top.subfolder(path))
+  (model, folder) = (top.subfolder(model_path), top.subfolder(path))
+  if copy_permissions(model, folder) and passes_on_group(folder) == passes_on_group(model) {
+    return
+  }
+
+  // This user isn't in the group, so setting a mode drops the set-group-ID bit. They can still work
+  // in a folder that's left as the system makes it.
+  top.remove(path, durable: false)
+  top.make_folders(path, durable: false)
+}
+
+fn passes_on_group(folder: io.Folder) -> Bool {
+  file_details.metadata_of(folder).mode & 0o2000 != 0
 }
 
 // Returns false if the model's group matters, and this user can't give a folder to it.
