@@ -8,6 +8,7 @@
 # that colleague. Set REAL_USERS=1 to run the commands as A and B themselves.
 import ctypes
 import itertools
+import multiprocessing
 import os
 import re
 import shutil
@@ -277,16 +278,20 @@ def test_an_owner_outside_the_sites_group_keeps_the_tree_in_that_group():
             assert os.stat(f"site/{path}").st_gid == web_server, f"{path} has another group"
 
 
+def run_in_new_folder(test):
+    with tempfile.TemporaryDirectory() as folder:
+        os.chmod(folder, 0o755)
+        shutil.copy(os.environ["PROGRAM"], f"{folder}/oldpaths")
+        os.chdir(folder)
+        test()
+
+
 if os.geteuid() != 0:
     skip("only root can give files to other users")
 if not shutil.which("strace"):
     skip("strace is needed, to kill a run at a chosen point")
 
 os.umask(0o022)
-with tempfile.TemporaryDirectory() as folder:
-    os.chmod(folder, 0o755)
-    shutil.copy(os.environ["PROGRAM"], f"{folder}/oldpaths")
-    os.chdir(folder)
-    for name, test in list(globals().items()):
-        if name.startswith("test_"):
-            test()
+tests = [test for name, test in globals().items() if name.startswith("test_")]
+with multiprocessing.get_context("fork").Pool() as pool:
+    pool.map(run_in_new_folder, tests, chunksize=1)
