@@ -1,22 +1,9 @@
 # Notes
 
 ## Open questions
-- **Can one dataset be split into several?** The spec speaks of splits, and of folders whose contents
-  scatter. Here a dataset is one file, and it's folders that split.
-- **Did a folder move whole if something had left it before?** One link for it would send the
-  earlier path through a second link, or nowhere. Straight links win here, so such a folder keeps
-  individual links.
-- **May a retired folder's name be used again?** Here it may, for new files, since every path that
-  was ever in it still reaches its own dataset. It can never become a file.
-- **Is a path that only a folder's link exposes a promise?** After `move a b`, a new b/new can be
-  read as a/new too, and someone may cite that. Here it isn't published, so it may stop working, or
-  be given to another dataset. Registering such paths would keep them, and use up their names.
-- **May two links form a loop?** `move health/stats stats` and `move stats/health health` each leave
-  one link, as the spec asks. Every path works, but a mirror that follows links finds
-  health/stats/health/stats and so on. Individual links would avoid that.
-- **Should files from an older backup be noticed?** An older register.json is believed, and so is an
-  old pending.json that only undoes a revision or a move back. Noticing that would take a serial
-  number in the register, and a copy of it somewhere else.
+- **Should a colleague be able to finish a change that they couldn't have made?** Once a change is
+  decided, finishing it takes the right to change its folders and link its datasets. Someone without
+  that is told which one it is, and the site takes no other change until it's finished.
 
 ## Rules that must always hold
 1. Every path that was ever published reaches its dataset or that dataset's withdrawal notice, even
@@ -29,13 +16,15 @@
 7. The audit passes only if every historical path reaches what it should.
 8. A withdrawal is final.
 9. A plan leaves alone every dataset that it doesn't name.
-10. Whatever one colleague's umask is, and wherever their run stops, another with the same rights can
-    carry on.
+10. Whatever one colleague's umask is, and wherever their run stops, another with the same rights
+    can carry on.
 11. No plan is carried out twice.
 
 ## Other rules
 - A path counts as published once it's in the register. A folder's link also exposes files that are
-  added to its target later, but those paths were never announced and may stop working.
+  added to its target later, but those paths aren't promises. They may stop working, or be given to
+  another dataset.
+- A retired folder's name may take new files, but it can never become a file.
 - Only regular files are datasets, hidden ones included. Other people's links and special files are
   left alone, and the audit lists them as unregistered without failing.
 - An empty folder isn't published, and goes away if a link replaces the folder around it.
@@ -50,6 +39,10 @@
 - A register from an earlier version records only its latest plan, if any. The others count as new.
 - A folder whose contents moved into a folder above it keeps individual links, since one link would
   make an endless tree for anyone who mirrors it.
+- A folder that something left earlier keeps individual links, since one link would send the earlier
+  path through a second link, or nowhere.
+- Two folder links may form a loop, since each folder moved whole, as after `move health/stats
+  stats` and `move stats/health health`.
 - A notice stands at the dataset's own path, gives the reason and the date in UTC, and moves with
   its folder. The file is kept in oldpaths/withdrawn/. Data that comes back needs a new path.
 - A notice is UTF-8. A reason in another encoding is refused, and such a path is shown as in a URL.
@@ -67,11 +60,12 @@
 - Commands wait for each other. One that writes first finishes any interrupted change, and until
   then `audit`, `list` and a dry run refuse.
 - Leftovers that a user may not clear away are renamed to oldpaths/staging.set-aside-N or
-  exchange.set-aside-N, with a warning. The next change by someone who may clears them. Finishing a
-  change that was decided still takes the right to change its folders and link its datasets.
+  exchange.set-aside-N, with a warning. The next change by someone who may clears them.
 - An interrupted change can't be finished while one of its datasets is missing, and nothing can be
   withdrawn until it is. So put a file at that path first, even an empty one.
 - If a site is copied without its hard links during a change, the change can't be finished until the
   copies that are said to be in the way are removed.
 - A pending.json that would forget a path, or undo or reword a withdrawal, is never carried out.
   Every command refuses until someone removes it.
+- An older register.json is believed, and so is an old pending.json that only undoes a revision or a
+  move back.

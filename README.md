@@ -10,7 +10,8 @@ Build it with `stet build`, and install tmp/main as `oldpaths`.
 A site is a folder. Serve its `public/`, with a web server that follows symbolic links. The register
 and the withdrawn files are beside that, in `oldpaths/`. Back the two up together, keeping symbolic
 and hard links, as `cp -a` and `rsync -aH` do. They have to be on one case-sensitive file system
-that has hard links and can swap two names, such as ext4. NFS can't.
+that has hard links and can swap two names, such as ext4. NFS can't. Tell those who mirror the tree
+to copy links as links, as `rsync -a` does, since two folders' links can form a loop.
 
 ```sh
 oldpaths init site
@@ -40,18 +41,42 @@ oldpaths audit site
 | `init SITE` | Starts a register. `public/` may already hold a tree. |
 | `publish SITE` | Registers each new file in the tree as a dataset. |
 | `revise SITE PATH` | Accepts new editions of the datasets at or below PATH, after you've changed them in place. |
-| `apply SITE PLAN` | Carries out a plan, whole or not at all. Its words are quoted as in a shell. |
+| `apply SITE PLAN` | Carries out a plan once, whole or not at all. Its words are quoted as in a shell. |
 | `audit SITE` | Follows every historical path, and checks its link and the contents that it reaches. |
 | `repair SITE` | Finishes an interrupted change, and restores links and notices. |
 | `list SITE [PATH]` | Prints each path, its first date, its status and its dataset's location, between tabs. |
 
 The exit code is 1 for a refusal or a failed audit, 2 for a wrong command line, and 3 if a file
-couldn't be read or written. After a crash, run the same command again, but if anyone has changed the
-site since, check with `list` first that a plan hasn't been finished already. NOTES.md has the finer
+couldn't be read or written. After a crash, run the same command again. A plan that was ever applied
+isn't carried out again, so to repeat one on purpose, change a comment in it. NOTES.md has the finer
 rules.
 
-With 200,000 datasets, a plan took from 4 seconds for one file to 31 for all of them, and up to
-470 MB. An audit of their 600,000 paths took 17 seconds, with tiny files. It reads every dataset once.
+With 200,000 datasets, a plan took from 4 seconds for one file to 31 for all of them, and up to 470
+MB. An audit of their 600,000 paths took 17 seconds, with tiny files. It reads every dataset once.
+
+## Sharing a site
+Put the colleagues in one group, here `data`, and give it the site after `init`:
+
+```sh
+chgrp -R data site
+chmod -R g+rwX site
+find site -type d -exec chmod g+s {} +
+```
+
+The folders that the program makes below `oldpaths/` then take the group, permissions and ACLs of
+the one that they're in, whatever anyone's umask is, and any colleague can finish another's run.
+
+What people add to `public/` has to be open to the group too. To move or withdraw a dataset, you
+must be able to write its folder, and own the file or be able to read and write it. So add files
+with `umask 002`, or run `setfacl -R -d -m g::rwX site/public` once. A dry run doesn't try
+permissions, so a plan that passes one can still fail with exit code 3, which leaves the tree as it
+was.
+
+To mend an existing site, run the same three commands as root, and then `oldpaths repair site`. The
+program never changes the permissions of existing folders in `oldpaths/withdrawn/` and
+`oldpaths/rescued/`, but those commands do, so tighten again any that you had tightened. Only those
+who can write there can withdraw. Have everyone use this version, since an earlier one drops the
+register's list of applied plans.
 
 ## How sure it is
 The proofs cover what the program decides. What it then does on the disk is only tested.
@@ -59,8 +84,11 @@ The proofs cover what the program decides. What it then does on the disk is only
 **Proved:**
 - **The register** never forgets a path, gives one to another dataset, or undoes a withdrawal. A
   dataset's location is always one of its own paths, and no path is inside another. No change that's
-  committed, by a command or by a recovery, loses a path or a notice of the register that was read.
-  That a saved register reads back the same is only tested.
+  committed, by a command or by a recovery, loses a path, a notice or a plan of the register that
+  was read. That a saved register reads back the same is only tested.
+- **A plan isn't begun twice:** `apply` only begins a change if the register lacks the plan's
+  fingerprint, and the register that it commits has it. Taking the fingerprint, and counting the
+  latest plan of an earlier version's register, are only tested.
 - **A plan** that's accepted sends each dataset where its steps say, withdraws just those that they
   say, leaves every other dataset alone, and publishes only the places where datasets end up.
   Reading a plan, which plans are refused and the wording of a notice are only tested.
@@ -82,10 +110,11 @@ The proofs cover what the program decides. What it then does on the disk is only
 register's paths and notices, and what's swapped out of the tree is only deleted if it's an empty
 folder, or if it was at a published path and is a link, a notice or a file with another name.
 
-**Only tested,** on a simulated disk, apart from the scripts in test/, which include one kill:
+**Only tested,** on a simulated disk, apart from the scripts in test/, which use a real one:
 - On the disk, every old path reaches its dataset or notice through at most one link, and a refused
   plan changes nothing. Generated histories are compared with a plain model. They have plans of
-  several lines, new editions, and files published in retired folders and through links.
+  several lines, new editions, repeated plans, and files published in retired folders and through
+  links.
 - Old paths work after a kill, a power cut or a disk fault, and the plan is then applied whole or
   not at all. One fixed plan gets every single fault, and is watched at each step. Generated plans
   get a sample of the faults. `init`, `publish` and `revise` each get every single fault in a fixed
@@ -94,6 +123,12 @@ folder, or if it was at a published path and is a link, a notice or a file with 
 - In generated trees that are damaged at drawn places, the audit names exactly the broken paths. A
   plan or a repair there destroys no file, and either mends every link and notice or changes
   nothing.
+- A colleague can carry on after another's run is killed at any change to the disk, in a few fixed
+  cases, and a dataset that they may not link is named. test/colleagues.py needs root and strace,
+  and is skipped without them. It stands in for each colleague by dropping root's privileges and
+  swapping the files' owners. `REAL_USERS=1` makes it change user instead, which hasn't been tried
+  yet.
 
-The program can't stop someone from overwriting a dataset by hand, which the audit reports, or from
-putting an older register.json in place of the current one.
+The program can't stop someone from overwriting a dataset by hand, which the audit reports. And it
+believes an older register.json that's put in place of the current one, so the paths and plans that
+came after it are forgotten.

@@ -223,7 +223,7 @@ def test_an_earlier_versions_leftovers_are_set_aside_and_no_file_is_lost():
         give(folder, A, 0o2755)
 
     warnings = succeed(B, *plan("move h g")).stderr
-    assert "oldpaths/staging.set-aside-1" in warnings and "oldpaths/exchange.set-aside-1" in warnings
+    assert all(f"oldpaths/{place}.set-aside-1" in warnings for place in ["staging", "exchange"])
     assert succeed(B, "repair", "site").stderr == ""
     assert "oldpaths/rescued/1/h/new/draft" in succeed(A, "repair", "site").stderr
     assert Path("site/oldpaths/rescued/1/h/new/draft").read_text() == "precious"
