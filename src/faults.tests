@@ -62,7 +62,7 @@ test "old paths work after any fault, and the plan is applied whole or not at al
   })
 }
 
-// One simulation has too few runs for every fault, so each of two leaves a kind to the other.
+// One simulation has too few runs for every fault, so each of these leaves a kind to the others.
 fn check_plan_is_all_or_nothing(except: sim.FaultKind) {
   with_plan_ready(() => {
     check_all_or_nothing("apply site plan", reads: ["repair site", "list site"], except: [except])
@@ -73,6 +73,11 @@ test "a plan that's run again after a fault is finished, even if that run fails 
     with scenarios {
   set_time_limit(300s)
   check_plan_is_all_or_nothing(except: :torn_power_loss)
+}
+
+test "a plan that's run again after any disk error is finished" with scenarios {
+  set_time_limit(300s)
+  check_plan_is_all_or_nothing(except: :power_loss)
 }
 
 test "a plan that's run again after a power cut is finished, even if writes were torn"

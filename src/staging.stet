@@ -30,13 +30,12 @@ fn join(folder: Str, path: Str) -> Text {
 
 // Builds all that's new, and makes sure that it can go in, since there's no way back after that.
 pub fn prepare(top: io.Folder, work: Work, survey: Survey) {
-  folders.make_temporary(top, places.staging)
+  for round in Round.all { folders.make_temporary(top, "{places.staging}/{round.name}") }
   check_can_swap(top)
   for folder in work.changed_folders(survey) { check_can_change(top, join(places.public, folder)) }
 
   for round in Round.all {
     staged = "{places.staging}/{round.name}"
-    folders.make_temporary(top, staged)
     for folder in parents(round.paths(work)) { folders.make_temporary(top, join(staged, folder)) }
   }
 
@@ -66,15 +65,12 @@ pub fn prepare(top: io.Folder, work: Work, survey: Survey) {
   top.sync_tree(places.staging)
 }
 
-// Some file systems can't, such as NFS.
+// Some file systems can't, such as NFS. It tries two rounds' folders, which are still empty.
 fn check_can_swap(top: io.Folder) {
-  (left, right) = ("{places.staging}/left", "{places.staging}/right")
-  for probe in [left, right] { folders.make_temporary(top, probe) }
+  (left, right) = ("{places.staging}/{Round.archive.name}", "{places.staging}/{Round.links.name}")
   if not top.swap(left, right, durable: false) {
     fail io.Error { path: "{top.name} (swapping two names in one step)", reason: :unsupported }
   }
-
-  for probe in [left, right] { top.remove(probe, durable: false) }
 }
 
 fn check_can_change(top: io.Folder, path: Str) {
