@@ -41,8 +41,8 @@
   make an endless tree for anyone who mirrors it.
 - A folder that something left earlier keeps individual links, since one link would send the earlier
   path through a second link, or nowhere.
-- Two folder links may form a loop, since each folder moved whole, as after `move health/stats
-  stats` and `move stats/health health`.
+- Two folder links may form a loop, since each folder moved whole, as after
+  `move health/stats stats` and `move stats/health health`.
 - A notice stands at the dataset's own path, gives the reason and the date in UTC, and moves with
   its folder. The file is kept in oldpaths/withdrawn/. Data that comes back needs a new path.
 - A notice is UTF-8. A reason in another encoding is refused, and such a path is shown as in a URL.

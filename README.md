@@ -51,8 +51,8 @@ couldn't be read or written. After a crash, run the same command again. A plan t
 isn't carried out again, so to repeat one on purpose, change a comment in it. NOTES.md has the finer
 rules.
 
-With 200,000 datasets, a plan took from 4 seconds for one file to 31 for all of them, and up to 470
-MB. An audit of their 600,000 paths took 17 seconds, with tiny files. It reads every dataset once.
+With 200,000 datasets, a plan took from 4 seconds for one file to 31 for all of them, and up to
+470 MB. An audit of their 600,000 paths took 17 seconds, with tiny files. It reads every dataset once.
 
 ## Sharing a site
 Put the colleagues in one group, here `data`, and give it the site after `init`:
@@ -64,7 +64,8 @@ find site -type d -exec chmod g+s {} +
 ```
 
 The folders that the program makes below `oldpaths/` then take the group, permissions and ACLs of
-the one that they're in, whatever anyone's umask is, and any colleague can finish another's run.
+the one that they're in, whatever anyone's umask is, and a colleague with the same rights can finish
+another's run.
 
 What people add to `public/` has to be open to the group too. To move or withdraw a dataset, you
 must be able to write its folder, and own the file or be able to read and write it. So add files
@@ -75,8 +76,8 @@ was.
 To mend an existing site, run the same three commands as root, and then `oldpaths repair site`. The
 program never changes the permissions of existing folders in `oldpaths/withdrawn/` and
 `oldpaths/rescued/`, but those commands do, so tighten again any that you had tightened. Only those
-who can write there can withdraw. Have everyone use this version, since an earlier one drops the
-register's list of applied plans.
+who can write there can withdraw. Have everyone use this version, since an earlier one can't read a
+register that it has saved.
 
 ## How sure it is
 The proofs cover what the program decides. What it then does on the disk is only tested.
