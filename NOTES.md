@@ -1,24 +1,28 @@
 # Notes
 
 ## Open questions
-- **Should a colleague be able to finish a change that they couldn't have made?** Once a change is
-  decided, finishing it takes the right to change its folders and link its datasets. Someone without
-  that is told which one it is, and the site takes no other change until it's finished.
+None.
 
 ## Rules that must always hold
 1. Every path that was ever published reaches its dataset or that dataset's withdrawal notice, even
-   in the middle of a reorganization, and after a crash or a power cut.
+   in the middle of a reorganization, and after a crash or a power cut. So does every path in a
+   notice's list.
 2. A retired path is never given to an unrelated dataset.
 3. A forwarding link points straight to the current location, so no path goes through two links.
 4. A folder that moved whole leaves one link, until its contents scatter.
 5. A reorganization never destroys a file, whether it's published, withdrawn or someone's draft.
+   An outdated notice is discarded.
 6. A plan is carried out whole or not at all. A refused plan and a dry run change nothing.
 7. The audit passes only if every historical path reaches what it should.
-8. A withdrawal is final.
-9. A plan leaves alone every dataset that it doesn't name.
+8. A withdrawal is final: its file is never served again, and nothing in its notice changes but the
+   list.
+9. A plan leaves alone every dataset that it doesn't name, except to rewrite a notice whose list it
+   changes.
 10. Whatever one colleague's umask is, and wherever their run stops, another with the same rights
     can carry on.
 11. No plan is carried out twice.
+12. A notice lists exactly where its data is now, however its successors are later moved, replaced
+    or withdrawn.
 
 ## Other rules
 - A path counts as published once it's in the register. A folder's link also exposes files that are
@@ -46,6 +50,19 @@
 - A notice stands at the dataset's own path, gives the reason and the date in UTC, and moves with
   its folder. The file is kept in oldpaths/withdrawn/. Data that comes back needs a new path.
 - A notice is UTF-8. A reason in another encoding is refused, and such a path is shown as in a URL.
+- `replace` is refused where `withdraw` would be. In a folder, a dataset that was already withdrawn
+  keeps the successors that it had. `refer` is refused unless every dataset that it names is
+  withdrawn, and can't leave one without successors.
+- Each NEW stands for the datasets there that aren't withdrawn once its line is done, and is refused
+  if there are none. Files that are added to that folder later aren't successors.
+- A list follows the reason with no blank line, and names each dataset once. It's in the order of the
+  locations' own bytes, however they're shown.
+- In the middle of a change, or after a crash, a notice may still have its earlier list, or name its
+  new successors by the paths that they had before the plan.
+- A notice is outdated if its dataset has successors, and it has the right text followed only by
+  lines of a list that name published files. Any change rewrites it, though `apply` only prints
+  `update` for the lists that its plan changes. A notice that's been edited in any other way is
+  someone's file, and is in the way.
 - Every change also mends links and notices anywhere in the tree. It's refused while a dataset is
   missing, unless it withdraws that dataset, or while it would displace something unregistered.
 - A file or a link that's saved during a change, at a place that's being swapped out, is kept in
@@ -59,13 +76,15 @@
   as they are. A user who isn't in that group may not be able to do this, and then gets their umask.
 - Commands wait for each other. One that writes first finishes any interrupted change, and until
   then `audit`, `list` and a dry run refuse.
+- Finishing a change takes the rights to make it. Someone without them is told which folder or
+  dataset stops them, and the site takes no other change until it's finished.
 - Leftovers that a user may not clear away are renamed to oldpaths/staging.set-aside-N or
   exchange.set-aside-N, with a warning. The next change by someone who may clears them.
 - An interrupted change can't be finished while one of its datasets is missing, and nothing can be
   withdrawn until it is. So put a file at that path first, even an empty one.
 - If a site is copied without its hard links during a change, the change can't be finished until the
   copies that are said to be in the way are removed.
-- A pending.json that would forget a path, or undo or reword a withdrawal, is never carried out.
-  Every command refuses until someone removes it.
+- A pending.json that would forget a path or successors, or undo or reword a withdrawal, is never
+  carried out. Every command refuses until someone removes it.
 - An older register.json is believed, and so is an old pending.json that only undoes a revision or a
   move back.
