@@ -4,8 +4,9 @@ import time { Date }
 import ./tree_paths { folders_above, is_covered, is_inside, is_within, parent }
 
 // A dataset is one file. Once it's withdrawn, its notice stands at its location, and moves as the
-// file would have.
-pub data Dataset { location: Text, sha256: Text, notice: Text? = none }
+// file would have. `notice` is the text without its list, and `succession` is a position in the
+// register's `successions`.
+pub data Dataset { location: Text, sha256: Text, notice: Text? = none, succession: Size? = none }
 
 // `dataset` is a position in the register's `datasets`.
 pub data Publication { dataset: Size, since: Date }
@@ -13,6 +14,10 @@ pub data Publication { dataset: Size, since: Date }
 pub type Register {
   pub readonly datasets: List<Dataset> = [],
   pub readonly paths: Map<Text, Publication> = Map(),
+
+  // The successors that each line of a plan has named, oldest first. They're kept here and not in
+  // each dataset, since one line can give a large folder to every dataset of another.
+  pub readonly successions: List<List<Size>> = [],
 
   // The fingerprint of each plan that was applied.
   pub readonly plans: Set<Text> = Set(),
@@ -33,6 +38,8 @@ pub type Register {
   // The index has every path, and lists each entry in its own folder.
   claim is_tree(@folders)
   claim every path, _ in @paths { not path.is_empty() and is_listed(@folders, path) }
+  // Only a withdrawn dataset has successors, and following them never leads in a circle.
+  claim are_successions_sound(@datasets, @successions)
   // No path is ever forgotten, or given to another dataset.
   claim every method {
     every path, publication in old @paths { @paths.get(path) == publication }
@@ -47,6 +54,18 @@ pub type Register {
       if dataset.notice is not none { @datasets.get(id)?.notice == dataset.notice }
     }
   }
+
+// A successor wasn't withdrawn when it was named, so any succession of its own is a later one.
+spec fn are_successions_sound(datasets: [Dataset], successions: [List<Size>]) -> Bool {
+  (every dataset in datasets {
+    if dataset.succession is some(own) { own < successions.size and dataset.notice is not none }
+  })
+    and every succession, successors in successions {
+      not successors.is_empty() and every id in successors {
+        id < datasets.size and if datasets[id].succession is some(next) { succession < next }
+      }
+    }
+}
 
 spec fn are_apart(folders: Map<Text, List<Text>>, paths: Map<Text, Publication>) -> Bool {
   every folder, _ in folders { folder.is_empty() or not paths.has(folder) }
@@ -85,11 +104,13 @@ pub proof fn is_never_nested(register: Register, path: Str, other: Str) {
 type Saved {
   datasets: List<Dataset> = [],
   paths: Map<Text, Publication> = Map(),
+  successions: List<List<Size>> = [],
   plans: Set<Text> = Set(),
   last_plan: Text? = none,
 }
   claim every _, publication in @paths { publication.dataset < @datasets.size }
   claim every id, dataset in @datasets { @paths.get(dataset.location)?.dataset == id }
+  claim are_successions_sound(@datasets, @successions)
 
 Saved is Json { is_saved = true }
 
@@ -142,7 +163,16 @@ pub fn Register.follows_from(self, earlier: Register) -> Bool {
     every plan in earlier.plans { @plans.has(plan) }
   }
 
-  @keeps_paths_of(earlier) and @keeps_notices_of(earlier) and @plans.has_all(earlier.plans)
+  claim if result {
+    every succession, successors in earlier.successions {
+      @successions.get(succession) == successors
+    }
+  }
+
+  @keeps_paths_of(earlier)
+    and @keeps_notices_of(earlier)
+    and @keeps_successions_of(earlier)
+    and @plans.has_all(earlier.plans)
 }
 
 fn Register.keeps_paths_of(self, earlier: Register) -> Bool {
@@ -153,6 +183,10 @@ fn Register.keeps_notices_of(self, earlier: Register) -> Bool {
   every id, dataset in earlier.datasets {
     dataset.notice is none or @datasets.get(id)?.notice == dataset.notice
   }
+}
+
+fn Register.keeps_successions_of(self, earlier: Register) -> Bool {
+  every succession, successors in earlier.successions { @successions.get(succession) == successors }
 }
 
 // Whether `path` was ever published, as a file or as a folder.
@@ -280,6 +314,17 @@ pub fn Register.withdraw(edit self, id: Size, notice: Str) {
   if @datasets[id].notice is none { @datasets[id].notice = notice }
 }
 
+// Gives withdrawn datasets these successors, in place of any that they had.
+pub fn Register.refer(edit self, ids: [Size], successors: [Size]) {
+  require every id in ids { id < @datasets.size and @datasets[id].notice is not none }
+  require every id in successors { id < @datasets.size and @datasets[id].notice is none }
+  require not successors.is_empty()
+
+  succession = @successions.size
+  @successions.push(copy successors)
+  for id in ids { @datasets[id].succession = succession }
+}
+
 pub fn Register.record_plan(edit self, sha256: Str) {
   @plans.add(sha256)
   @last_plan = sha256
@@ -334,16 +379,23 @@ fn add_to_folders(edit folders: Map<Text, List<Text>>, paths: Map<Text, Publicat
 }
 
 pub fn Register.encode(self) -> Text {
-  json.encode(Saved { datasets: @datasets, paths: @paths, plans: @plans, last_plan: @last_plan })
-    + "\n"
+  saved = Saved {
+    datasets: @datasets,
+    paths: @paths,
+    successions: @successions,
+    plans: @plans,
+    last_plan: @last_plan,
+  }
+
+  json.encode(saved) + "\n"
 }
 
 // Fails on a register that breaks any of the rules above, as one that was edited by hand may.
 pub fn decode(saved: [u8]) -> Register {
-  Saved { datasets, paths, plans, last_plan } = json.decode_saved<Saved>(saved)
+  Saved { datasets, paths, successions, plans, last_plan } = json.decode_saved<Saved>(saved)
   var folders = Map<Text, List<Text>>()
   for path, _ in paths { add_to_folders(edit folders, paths, path) }
-  var register = Register { datasets, paths, plans, folders }
+  var register = Register { datasets, paths, successions, plans, folders }
 
   // An earlier version recorded only this one.
   if last_plan is some(plan) { register.record_plan(plan) }

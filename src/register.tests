@@ -31,6 +31,7 @@ test "a register reads back whole, with its folders" {
   var register = published(["a/x", "a/s/y"])
   register.relocate(0, "b/x", today)
   register.withdraw(1, "gone")
+  register.refer([1], [0])
   for plan in ["first", "second"] { register.record_plan(plan) }
   expect decode(register.encode()) == register
 }
@@ -41,4 +42,31 @@ test "a register that breaks its rules isn't read" {
   expect decode(saved.replace(`"dataset":1`, `"dataset":2`)) fails json.Error { .. }
   expect decode(saved.replace("b/y", "../y")) fails Clash.invalid("../y")
   expect decode(saved.replace("b/y", "a/x/y")) fails Clash.below_dataset("a/x/y", "a/x")
+}
+
+// The first dataset's successor is the second, and the second's is the third.
+fn with_chain() -> Register {
+  var register = published(["a", "b", "c"])
+  for id in 0..2 {
+    register.withdraw(id, "gone")
+    register.refer([id], [id + 1])
+  }
+
+  register
+}
+
+test "successors that are missing, unknown or in a circle aren't read" {
+  saved = with_chain().encode()
+  for successions in ["[[1]]", "[[1],[]]", "[[1],[3]]", "[[1],[0]]", "[[1],[1]]"] {
+    expect decode(saved.replace("[[1],[2]]", successions)) fails json.Error { .. }
+  }
+
+  expect decode(saved.replace(`"notice":"gone",`, "")) fails json.Error { .. }
+}
+
+test "a register doesn't follow from one whose successors it forgets" {
+  earlier = with_chain()
+  var later = copy earlier
+  later.refer([0], [2])
+  expect later.follows_from(earlier) and not earlier.follows_from(later)
 }
