@@ -5,6 +5,7 @@
 import shlex
 import system
 import time { Date }
+import ./notices
 import ./register { Dataset, Register }
 import ./tree_paths { is_covered }
 
@@ -203,21 +204,10 @@ fn take_step(edit draft: Register, step: Step, today: Date) {
           becomes(dataset, draft.datasets[other], dataset.location, ids[..done].has(other))
         }
 
-        draft.withdraw(id, notice_text(draft.datasets[id].location, reason, today))
+        draft.withdraw(id, notices.heading(draft.datasets[id].location, reason, today))
       }
     }
   }
 }
 
 fn Step.refused(self, reason: Str) -> Refused { Refused { line_number: @line_number, reason } }
-
-fn notice_text(location: Str, reason: Str, today: Date) -> Text {
-  name = readable(location)
-  "This dataset has been withdrawn.\n\nDataset: {name}\nWithdrawn: {today}\nReason: {reason}\n"
-}
-
-// A path that isn't UTF-8 is written as it is in a URL.
-fn readable(path: Str) -> Text {
-  system.raw_name_bytes(path).into_text()
-    else path.split('/').map(name => system.raw_name_bytes(name).percent_encode()).join("/")
-}

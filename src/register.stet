@@ -197,6 +197,8 @@ pub fn Register.dataset_at(self, path: Str) -> read Dataset? {
   @datasets[(try @paths.get(path)).dataset]
 }
 
+pub fn Register.is_withdrawn(self, path: Str) -> Bool { @dataset_at(path)?.notice is not none }
+
 fn Register.location_of(self, path: Str) -> Str {
   require @paths.has(path)
 

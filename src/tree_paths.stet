@@ -70,6 +70,11 @@ pub fn holding_folders(paths: [Text]) -> List<Text> {
   folders.keys()
 }
 
+// Text's own order differs for a name that isn't UTF-8.
+pub fn in_byte_order(paths: [Text]) -> List<Text> {
+  paths.sorted_by(path => system.raw_name_bytes(path))
+}
+
 pub fn is_below(path: Str, folder: Str) -> Bool {
   claim result == is_inside(path, folder)
 

@@ -1,0 +1,69 @@
+// What a withdrawal notice says. Its heading is written once and kept in the register, and its list
+// is worked out from where the dataset's successors are now.
+import system
+import time { Date }
+import ./register { Register }
+import ./tree_paths { in_byte_order }
+
+// All the datasets of a replaced folder share one list, which may be long.
+pub data Notice { heading: Text, list: Frozen<Text> }
+
+pub fn Notice.text(self) -> Text { @heading + @list.value }
+
+const served_label = "See: "
+const withdrawn_label = "Also withdrawn: "
+
+pub fn heading(location: Str, reason: Str, today: Date) -> Text {
+  name = readable(location)
+  "This dataset has been withdrawn.\n\nDataset: {name}\nWithdrawn: {today}\nReason: {reason}\n"
+}
+
+// Each dataset's notice, if it's withdrawn.
+pub fn of(register: Register) -> List<Notice?> { with_lists(register, lists(register)) }
+
+// For each succession, the locations of the datasets that it leads to.
+pub fn lists(register: Register) -> List<List<Text>> {
+  follow(register).map(ids => in_byte_order(ids.map(id => register.datasets[id].location)))
+}
+
+// It starts from the newest succession, since one only leads on to later ones. So each is followed
+// once, however long a chain is.
+fn follow(register: Register) -> List<Set<Size>> {
+  var reached = List.filled(register.successions.size, Set<Size>())
+  for succession in reverse 0..register.successions.size {
+    var ends = Set<Size>(), onward = Set<Size>()
+    for id in register.successions[succession] {
+      if register.datasets[id].succession is some(next) { onward.add(next) } else { ends.add(id) }
+    }
+
+    for next in onward { ends.add_all(reached[next]) }
+    reached[succession] = ends
+  }
+
+  reached
+}
+
+fn with_lists(register: Register, listed: [List<Text>]) -> List<Notice?> {
+  texts = listed.map(paths => Frozen.of(list_text(register, paths)))
+  no_list = Frozen.of(Text(""))
+  register.datasets.map(dataset => {
+    list = if dataset.succession is some(own) { texts[own] } else { no_list }
+    dataset.notice.map(text => Notice { heading: text, list })
+  })
+}
+
+fn list_text(register: Register, paths: [Text]) -> Text {
+  var text = ""
+  for path in paths {
+    label = if register.is_withdrawn(path) { withdrawn_label } else { served_label }
+    text.add("{label}{readable(path)}\n")
+  }
+
+  text
+}
+
+// A path that isn't UTF-8 is written as it is in a URL.
+fn readable(path: Str) -> Text {
+  system.raw_name_bytes(path).into_text()
+    else path.split('/').map(name => system.raw_name_bytes(name).percent_encode()).join("/")
+}
