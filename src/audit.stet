@@ -4,6 +4,7 @@ import file_details
 import io
 import system
 import ./contents
+import ./notices { Notice }
 import ./register { Dataset, Register }
 import ./tree_paths { folders_above }
 
@@ -30,6 +31,7 @@ pub fn faults(tree_path: Path, tree: io.Folder, register: Register) -> Map<Text,
   }
 
   // Each dataset is read once, however many paths it has.
+  wanted = notices.of(register)
   var of_datasets = List<Fault?>()
   for done, dataset in register.datasets {
     invariant of_datasets.size == done
@@ -37,7 +39,7 @@ pub fn faults(tree_path: Path, tree: io.Folder, register: Register) -> Map<Text,
       fault is not none or check_contents(dataset: register.datasets[id]) returned none
     }
 
-    of_datasets.push(check_contents(tree, dataset) catch e { fault_of(e) })
+    of_datasets.push(check_contents(tree, dataset, wanted[done]) catch e { fault_of(e) })
   }
 
   var found = Map<Text, Fault>()
@@ -63,11 +65,11 @@ fn fault_of(error: io.Error) -> Fault {
   if error.reason is :link { :indirect } else { :unreadable(error.unquoted()) }
 }
 
-fn check_contents(tree: io.Folder, dataset: Dataset) -> Fault? {
+fn check_contents(tree: io.Folder, dataset: Dataset, wanted: Notice?) -> Fault? {
   if tree.stat(dataset.location)?.kind != :file { return :misdirected }
   fingerprint = contents.fingerprint(tree.open(dataset.location))
-  if dataset.notice is some(notice) {
-    if fingerprint == contents.fingerprint_of_bytes(notice) { none } else { :wrong_notice }
+  if wanted is some(notice) {
+    if fingerprint == contents.fingerprint_of_bytes(notice.text()) { none } else { :wrong_notice }
   } else {
     if fingerprint == dataset.sha256 { none } else { :changed }
   }

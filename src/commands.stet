@@ -123,6 +123,7 @@ pub fn repair(path: Path) {
   register = opened.register()
   done = opened.commit(Change { was: register, now: register })
   for restored in done.arrivals { say("restore {restored}") }
+  for restored, _ in done.rewrites { say("restore {restored}") }
   show(done)
   say("the links and notices match the register")
 }

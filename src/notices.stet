@@ -21,6 +21,16 @@ pub fn heading(location: Str, reason: Str, today: Date) -> Text {
 // Each dataset's notice, if it's withdrawn.
 pub fn of(register: Register) -> List<Notice?> { with_lists(register, lists(register)) }
 
+// The same, but listing each dataset by the path that it had in `earlier`. That path works all
+// through a change, while a new location only does once the dataset has arrived.
+pub fn before_moves(register: Register, earlier: Register) -> List<Notice?> {
+  listed = follow(register).map(ids => {
+    in_byte_order(ids.map(id => (earlier.datasets.get(id) else register.datasets[id]).location))
+  })
+
+  with_lists(register, listed)
+}
+
 // For each succession, the locations of the datasets that it leads to.
 pub fn lists(register: Register) -> List<List<Text>> {
   follow(register).map(ids => in_byte_order(ids.map(id => register.datasets[id].location)))
@@ -60,6 +70,18 @@ fn list_text(register: Register, paths: [Text]) -> Text {
   }
 
   text
+}
+
+// Whether `text` could be a list that was written earlier, as each line names a published file.
+pub fn is_list(text: [u8], register: Register) -> Bool {
+  lines = text.strip_suffix("\n") else return text.is_empty()
+  lines.split('\n').all(line => {
+    shown =
+      (line.strip_prefix(served_label) else line.strip_prefix(withdrawn_label)) else return false
+    register.paths.has(system.decode_file_name(shown))
+      or (shown.percent_decode() is some(name)
+        and register.paths.has(system.decode_file_name(name)))
+  })
 }
 
 // A path that isn't UTF-8 is written as it is in a URL.

@@ -44,3 +44,12 @@ test "a long chain of splits and merges is followed at once" {
 
   expect lists(register).all(list => list == ["10000", "10001"])
 }
+
+test "only lines that name published files can be an earlier list" {
+  register = published(["a/x", "100%", system.decode_file_name([0xe9])])
+  expect is_list(each("", "See: a/x\n", "See: 100%\nAlso withdrawn: %E9\n"), register)
+  expect not is_list(
+    each("\n", "See: a/x", "See: a\n", "See: b\n", "a/x\n", "See: a/x\nAsk Ann.\n"),
+    register,
+  )
+}

@@ -7,7 +7,8 @@ import ./places
 import ./tree_paths { parent }
 import ./work { Survey, Work }
 
-// Each round is staged in a folder of its own, at the paths that it will have.
+// Each round is staged in a folder of its own, at the paths that it will have. A notice's list
+// points to datasets as a link does, so a rewritten notice goes in with the links.
 pub table Round | destination: Str {
   archive       | places.withdrawn
   arrivals      | places.public
@@ -18,7 +19,7 @@ fn Round.paths(self, work: Work) -> List<Text> {
   match self {
     :archive => work.to_archive
     :arrivals => work.arrivals
-    :links => work.links.keys()
+    :links => work.links.keys() + work.rewrites.keys()
   }
 }
 
@@ -48,7 +49,7 @@ pub fn prepare(top: io.Folder, work: Work, survey: Survey) {
     match part {
       :folder(like) => stage_folder(top, like, staged)
       :file(from) => stage_file(top, from, staged)
-      :notice(text) => stage_notice(top, text, staged)
+      :notice(notice) => stage_notice(top, notice.text(), staged)
     }
   }
 
@@ -56,6 +57,8 @@ pub fn prepare(top: io.Folder, work: Work, survey: Survey) {
   for path, target in work.links {
     file_details.make_symlink_below(links, path, tree_paths.link_text(path, target))
   }
+
+  for path, notice in work.rewrites { stage_notice(links, notice.text(), path) }
 
   for folder in parents(work.to_archive) {
     folders.make_lasting(top, join(places.withdrawn, folder))
@@ -105,8 +108,8 @@ fn stage_folder(top: io.Folder, like: Str, staged: Str) {
   if not folders.copy_permissions(model, top.subfolder(staged)) { fail model.error("", :denied) }
 }
 
-fn stage_notice(top: io.Folder, text: Str, staged: Str) {
-  file = top.create_new(staged, replacing: none)
+fn stage_notice(folder: io.Folder, text: Str, staged: Str) {
+  file = folder.create_new(staged, replacing: none)
   file.add(text)
   file_details.set_metadata(file, mode: 0o644)
 }

@@ -3,15 +3,17 @@ import file_details
 import io
 import system
 import ./contents
+import ./notices { Notice }
 import ./places
 import ./register { Register }
 import ./work { Change, FileId, Found, Survey }
 
 pub fn of(top: io.Folder, change: Change) -> Survey {
   tree = top.subfolder(places.public)
+  wanted = notices.of(change.now)
   var survey = Survey { tree: Map() }
   for entry in tree.walk(enter: _ => true) {
-    survey.tree[entry.name] = identify(tree, entry, change.now)
+    survey.tree[entry.name] = identify(tree, entry, change.now, wanted)
   }
 
   for id in 0..change.now.datasets.size {
@@ -23,14 +25,26 @@ pub fn of(top: io.Folder, change: Change) -> Survey {
   survey
 }
 
-fn identify(tree: io.Folder, entry: io.Entry, register: Register) -> Found {
+fn identify(tree: io.Folder, entry: io.Entry, register: Register, wanted: [Notice?]) -> Found {
   match entry.stat.kind {
     :folder => :folder
     :link => :link(system.decode_file_name(file_details.link_target_in(tree, entry.name)))
-    :file if contents.is_notice(tree, entry, register) => :notice
+    :file if is_present_notice(tree, entry, register, wanted) => :notice
+    :file if contents.is_notice(tree, entry, register) => :outdated_notice
     :file => :file(file_id(entry.stat))
     :pipe | :socket | :char_device | :block_device | :unknown => :special
   }
+}
+
+fn is_present_notice(
+  tree: io.Folder,
+  file: io.Entry,
+  register: Register,
+  wanted: [Notice?],
+) -> Bool {
+  register.paths.get(file.name) is some(publication)
+    and wanted[publication.dataset] is some(notice)
+    and contents.holds(tree, file, notice.text())
 }
 
 fn file_id(stat: io.Stat) -> FileId { FileId { device: stat.device, inode: stat.inode } }

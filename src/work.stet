@@ -4,20 +4,24 @@
 //
 // 1. Files, notices and folders arrive at their new places. A file arrives as a hard link, so it's
 //    still at its old place too. A new folder arrives whole, with every path that was ever
-//    published in it, so it can take the place of a link.
-// 2. Links take the place of what's now spare. Each points to something that arrived earlier.
+//    published in it, so it can take the place of a link. A notice arrives with a list of the
+//    paths that its successors had before the change, since two new folders may list each other's.
+// 2. Links take the place of what's now spare, and notices get their new lists. Each points to
+//    something that arrived earlier.
 //
 // Within a round the order doesn't matter, and a later run can pick up from any point.
 part work_proofs
 
 import ./layout
+import ./notices { Notice }
 import ./register { Register, is_never_nested }
 import ./tree_paths { folders_above, is_below, is_covered, is_inside, is_within, parent }
 
 pub data FileId { device: Int, inode: Int }
 
-// `notice` is a file that holds the notice of the dataset whose path it's at.
-pub type Found = folder | file(FileId) | notice | link(text: Text) | special
+// `notice` is a file that holds the notice of the dataset whose path it's at, and
+// `outdated_notice` is the same with another list.
+pub type Found = folder | file(FileId) | notice | outdated_notice | link(text: Text) | special
 
 // What's on the disk. `archived` has the datasets that this change withdraws and has put away.
 pub data Survey { tree: Map<Text, Found>, archived: Map<Size, FileId> = Map() }
@@ -26,13 +30,14 @@ pub data Survey { tree: Map<Text, Found>, archived: Map<Size, FileId> = Map() }
 pub data Change { was: Register, now: Register, is_resumed: Bool = false }
 
 // `like` is the folder whose permissions a new one takes.
-pub type Part = folder(like: Text) | file(from: Text) | notice(text: Text)
+pub type Part = folder(like: Text) | file(from: Text) | notice(Notice)
 
 pub data Work {
-  to_archive: List<Text> = [],     // the files of withdrawn datasets
-  arrivals: List<Text> = [],       // the paths that the first round fills
-  parts: Map<Text, Part> = Map(),  // those and all that's in them, with each folder first
-  links: Map<Text, Text> = Map(),  // the second round's paths and their targets
+  to_archive: List<Text> = [],          // the files of withdrawn datasets
+  arrivals: List<Text> = [],            // the paths that the first round fills
+  parts: Map<Text, Part> = Map(),       // those and all that's in them, with each folder first
+  links: Map<Text, Text> = Map(),       // the second round's paths and their targets
+  rewrites: Map<Text, Notice> = Map(),  // the notices that the second round brings up to date
 }
 
 // A dataset that's `missing_midway` can't be withdrawn yet, since that would be another change.
@@ -57,7 +62,12 @@ data Original { path: Text, file: FileId }
 // How much of a new folder comes from one that exists.
 data Share { datasets: Int = 0, old_paths: Int = 0 }
 
-data Planner { change: read Change, survey: read Survey, originals: List<Original?> }
+data Planner {
+  change: read Change,
+  survey: read Survey,
+  originals: List<Original?>,
+  first_notices: List<Notice?>,  // as they are in the first round
+}
 
 pub fn of(change: Change, survey: Survey) -> Work {
   // It makes each of the layout's links that isn't there already, and no other.
@@ -104,7 +114,8 @@ pub fn of(change: Change, survey: Survey) -> Work {
   }
 
   originals = List.filled_by(change.now.datasets.size, id => find_original(change, survey, id))
-  planner = Planner { change, survey, originals }
+  first_notices = notices.before_moves(change.now, change.was)
+  planner = Planner { change, survey, originals, first_notices }
 
   var missing = List<Obstacle>(), work = Work {}
   for id, dataset in change.now.datasets {
@@ -151,6 +162,7 @@ pub fn of(change: Change, survey: Survey) -> Work {
     arrives(dataset.location, dataset.location, entries, change.now, survey, work)
   }
 
+  work.rewrites = planner.rewrites(work.parts)
   obstacles = planner.in_the_way(work)
   if not obstacles.is_empty() { fail Blocked { obstacles } }
   work
@@ -162,7 +174,7 @@ spec fn Survey.has_entry(self, path: Str, entry: layout.Entry, register: Registe
     :dataset => if register.dataset_at(path)?.notice is none {
       @tree.get(path) is some(:file(_))
     } else {
-      @tree.get(path) == :notice
+      @tree.get(path) is some(:notice | :outdated_notice)
     }
     :link(target) =>
       @tree.get(path) is some(:link(text)) and text == tree_paths.link_text(path, target)
@@ -190,7 +202,7 @@ spec fn belongs_at(part: Part, path: Str, change: Change) -> Bool {
     :file(from) => change.now.paths.get(path) is some(publication)
       and is_source(from, publication.dataset, change)
       and change.now.datasets[publication.dataset].notice is none
-    :notice(text) => change.now.dataset_at(path)?.notice == text
+    :notice(notice) => change.now.dataset_at(path)?.notice == notice.heading
   }
 }
 
@@ -203,7 +215,8 @@ spec fn is_source(path: Str, id: Size, change: Change) -> Bool {
 
 spec fn Work.displaces(self, path: Str) -> Bool {
   (any arrival in @arrivals { is_within(path, arrival) })
-    or any link, _ in @links { is_within(path, link) }
+    or (any link, _ in @links { is_within(path, link) })
+    or any rewritten, _ in @rewrites { is_within(path, rewritten) }
 }
 
 pub fn Change.withdraws(self, id: Size) -> Bool {
@@ -241,7 +254,7 @@ fn Planner.is_in_place(self, path: Str, entry: layout.Entry) -> Bool {
     :link(target) => found == :link(tree_paths.link_text(path, target))
     :dataset => {
       id = @change.now.paths[path].dataset
-      if @change.now.datasets[id].notice is not none { return found == :notice }
+      if @change.now.datasets[id].notice is not none { return found is :notice | :outdated_notice }
       found is :file(file) and @originals[id]?.file == file
     }
   }
@@ -282,12 +295,30 @@ fn Planner.add_arrival(self, edit work: Work, arrival: Str) {
       work.parts[folder] = :folder(like)
     }
 
-    work.parts[path] = if @change.now.datasets[id].notice is some(text) {
-      :notice(text)
+    work.parts[path] = if @first_notices[id] is some(notice) {
+      :notice(notice)
     } else {
       :file(@originals[id]?.path else panic("a missing dataset blocks the work"))
     }
   }
+}
+
+// The notices whose lists won't be right once these parts have arrived.
+fn Planner.rewrites(self, parts: Map<Text, Part>) -> Map<Text, Notice> {
+  var rewrites = Map<Text, Notice>()
+  for id, wanted in notices.of(@change.now) {
+    notice = wanted else continue
+    location = @change.now.datasets[id].location
+    is_right = if parts.get(location) is some(part) {
+      part == :notice(notice)
+    } else {
+      @survey.tree.get(location) == :notice
+    }
+
+    if not is_right { rewrites[location] = notice }
+  }
+
+  rewrites
 }
 
 // For each folder of an arrival, the one that most of its contents came from, if there is one.
@@ -330,7 +361,8 @@ fn Planner.in_the_way(self, work: Work) -> List<Obstacle> {
 
 fn Planner.is_spare(self, path: Str, found: Found) -> Bool {
   match found {
-    :folder | :notice => true  // What's in a folder is judged by itself.
+    :folder => true  // What's in it is judged by itself.
+    :notice | :outdated_notice => true
     :special => false
     :link(_) => @change.was.knows(path)
     :file(file) => {
@@ -352,7 +384,7 @@ pub fn Work.changed_folders(self, survey: Survey) -> List<Text> {
   folders.keys().filter(folder => survey.is_folder(folder))
 }
 
-fn Work.displaced(self) -> Set<Text> { Set.of(@arrivals + @links.keys()) }
+fn Work.displaced(self) -> Set<Text> { Set.of(@arrivals + @links.keys() + @rewrites.keys()) }
 
 fn is_within_any(path: Str, tops: Set<Text>) -> Bool {
   claim every top in tops {

@@ -96,3 +96,37 @@ test "a new folder is like the one that most of it came from, whatever its files
   // Nothing in this one came from a folder, so it's like the one above it.
   expect parts["new/5"] == :folder(like)
 }
+
+// Withdraws a/x, with a/y as its successor.
+fn replaced(register: Register) -> Register {
+  var now = copy register
+  now.withdraw(0, "gone\n")
+  now.refer([0], [1])
+  now
+}
+
+fn notice_listing(list: Str) -> Notice { Notice { heading: "gone\n", list: Frozen.of(Text(list)) } }
+
+test "a notice whose successors stay where they are is written once" {
+  was = published(["a/x", "a/y"])
+  work = of(Change { was, now: replaced(was) }, survey_with([]))
+  expect work.parts["a/x"] == :notice(notice_listing("See: a/y\n")) and work.rewrites.is_empty()
+}
+
+test "a notice only lists a new location in the round after the dataset arrives there" {
+  was = replaced(published(["a/x", "a/y"]))
+  survey = survey_with([("a/x", :outdated_notice)])
+
+  staying = of(Change { was, now: after(was, "move a/y z") }, survey)
+  expect staying.arrivals == ["z"]
+  expect staying.rewrites == Map.of_pairs([(Text("a/x"), notice_listing("See: z\n"))])
+
+  moving = of(Change { was, now: after(was, "move a b") }, survey)
+  expect moving.parts["b/x"] == :notice(notice_listing("See: a/y\n"))
+  expect moving.rewrites == Map.of_pairs([(Text("b/x"), notice_listing("See: b/y\n"))])
+}
+
+test "a notice that's up to date is left alone" {
+  was = replaced(published(["a/x", "a/y"]))
+  expect of(Change { was, now: was }, survey_with([("a/x", :notice)])) == Work {}
+}
