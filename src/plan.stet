@@ -1,7 +1,9 @@
 // A plan is a reorganization, written as a step on each line:
 //
 //     move health welfare/health        # a folder or a file, and its new path
-//     withdraw tax/2019.csv "Replaced by the corrected tax/2019-v2.csv"
+//     withdraw tax/2019.csv "It named taxpayers."
+//     replace crime.csv "Now kept by region." with crime/north.csv crime/south.csv
+//     refer tax/2019.csv to tax/2019-v2.csv
 import shlex
 import system
 import time { Date }
@@ -9,7 +11,13 @@ import ./notices
 import ./register { Dataset, Register }
 import ./tree_paths { is_covered }
 
-pub type Action = move(to: Text) | withdraw(reason: Text)
+pub type Action =
+  | move(to: Text)
+  | withdraw(reason: Text)
+  | replace(reason: Text, successors: Places)
+  | refer(successors: Places)
+
+pub type Places = List<Text> where it.size > 0
 pub data Step { line_number: Int, path: Text, action: Action }
 pub data Refused { line_number: Int, reason: Text }
 
@@ -41,7 +49,24 @@ fn parse_step(line_number: Int, words: [Text]) -> Step {
       path: parse_path(line_number, path),
       action: :withdraw(parse_reason(line_number, reason)),
     }
-    else => fail Refused { line_number, reason: `expected move FROM TO, or withdraw PATH "REASON"` }
+    ["replace", path, reason, "with", _, ..] if not reason.is_blank() => Step {
+      line_number,
+      path: parse_path(line_number, path),
+      action: :replace(
+        parse_reason(line_number, reason),
+        words[4..].map(word => parse_path(line_number, word)),
+      ),
+    }
+    ["refer", path, "to", _, ..] => Step {
+      line_number,
+      path: parse_path(line_number, path),
+      action: :refer(words[3..].map(word => parse_path(line_number, word))),
+    }
+    else => fail Refused {
+      line_number,
+      reason: `expected move FROM TO, withdraw PATH "REASON", `
+        + `replace PATH "REASON" with NEW..., or refer PATH to NEW...`,
+    }
   }
 }
 
@@ -116,6 +141,7 @@ pub fn apply(was: Register, steps: [Step], today: Date) -> Register {
     prove now.datasets[id] == dataset
   }
 
+  now.copy_successors(draft)
   now
 }
 
@@ -161,7 +187,7 @@ spec fn Step.sends(self, location: [u8]) -> [u8] {
 }
 
 spec fn Step.withdraws(self, location: [u8]) -> Bool {
-  @action is :withdraw(_) and is_covered(location, @path)
+  @action is :withdraw(_) | :replace(_, _) and is_covered(location, @path)
 }
 
 fn take_step(edit draft: Register, step: Step, today: Date) {
@@ -194,20 +220,52 @@ fn take_step(edit draft: Register, step: Step, today: Date) {
         draft.relocate(id, new_paths[done], today) catch clash { fail step.refused("{clash}") }
       }
     }
-    :withdraw(reason) => {
-      if ids.all(id => draft.datasets[id].notice is not none) {
-        fail step.refused("{step.path} is already withdrawn")
+    :withdraw(reason) => withdraw(edit draft, step, ids, reason, today)
+    :replace(reason, places) => {
+      served = ids.filter(id => draft.datasets[id].notice is none)
+      withdraw(edit draft, step, ids, reason, today)
+      draft.refer(served, successors_at(draft, step, places))
+    }
+    :refer(places) => {
+      if ids.first_where(id => draft.datasets[id].notice is none) is some(served) {
+        fail step.refused("{draft.datasets[served].location} isn't withdrawn")
       }
 
-      for done, id in ids {
-        invariant every other, dataset in was {
-          becomes(dataset, draft.datasets[other], dataset.location, ids[..done].has(other))
-        }
-
-        draft.withdraw(id, notices.heading(draft.datasets[id].location, reason, today))
-      }
+      draft.refer(ids, successors_at(draft, step, places))
     }
   }
+}
+
+fn withdraw(edit draft: Register, step: Step, ids: [Size], reason: Str, today: Date) {
+  spec was = old draft.datasets
+
+  if ids.all(id => draft.datasets[id].notice is not none) {
+    fail step.refused("{step.path} is already withdrawn")
+  }
+
+  for done, id in ids {
+    invariant every other, dataset in was {
+      becomes(dataset, draft.datasets[other], dataset.location, ids[..done].has(other))
+    }
+
+    draft.withdraw(id, notices.heading(draft.datasets[id].location, reason, today))
+  }
+}
+
+// The datasets at these places that aren't withdrawn. Each place has to have one.
+fn successors_at(draft: Register, step: Step, places: Places) -> List<Size> {
+  var successors = Set<Size>()
+  for place in places {
+    ids = draft.datasets_within(place) catch absent { fail step.refused("{absent}") }
+    served = ids.filter(id => draft.datasets[id].notice is none)
+    if served.is_empty() {
+      fail step.refused("{place} is withdrawn, so it can't be a successor")
+    }
+
+    successors.extend(served)
+  }
+
+  successors.keys()
 }
 
 fn Step.refused(self, reason: Str) -> Refused { Refused { line_number: @line_number, reason } }

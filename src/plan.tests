@@ -95,3 +95,59 @@ test "a notice says just what the plan said, or the plan is refused" (name: Word
       shown == name_bytes
     }
 }
+
+// For each of a/x, a/s/y and b/z, the datasets that it's been given as successors.
+fn successors_after(plan_text: Str) -> List<List<Size>> {
+  now = after(published(["a/x", "a/s/y", "b/z"]), plan_text)
+  now.datasets.map(dataset => if dataset.succession is some(own) {
+    now.successions[own]
+  } else {
+    []
+  })
+}
+
+test "replace and refer take one or more new paths" {
+  expect parse("replace a 'Split up.' with b 'c d'\nrefer to to with") == [
+    Step { line_number: 1, path: "a", action: :replace("Split up.", ["b", "c d"]) },
+    Step { line_number: 2, path: "to", action: :refer(["with"]) },
+  ]
+
+  expect refusal(
+    each(
+      "replace a why with",
+      "replace a with b",
+      "replace a ' ' with b",
+      "replace a why to b",
+      "refer a to",
+      "refer a b",
+    )
+  ).starts_with("1: expected move")
+  expect refusal(each("replace a why with b b/", "refer a to ''")).starts_with("1: can't use")
+}
+
+test "replace withdraws as withdraw does, and one that was already withdrawn keeps what it had" {
+  was = published(["a/x", "b/z"])
+  expect after(was, "replace a why with b").datasets[0].notice
+    == after(was, "withdraw a why").datasets[0].notice
+  expect refusal("withdraw a why\nreplace a again with b") == "2: a is already withdrawn"
+
+  expect successors_after("replace a why with b") == [[2], [2], []]
+  expect successors_after("withdraw a/x why\nreplace a why with b") == [[], [2], []]
+  expect successors_after("replace a/x why with a/s\nreplace a why with b") == [[1], [2], []]
+}
+
+test "refer gives new successors to all that it names, and only if they're all withdrawn" {
+  expect successors_after("replace a/x why with a/s\nwithdraw a why\nrefer a to b")
+    == [[2], [2], []]
+  expect refusal("withdraw a/x why\nrefer a to b") == "2: a/s/y isn't withdrawn"
+}
+
+test "a new path stands for the datasets there that aren't withdrawn once the line is done" {
+  expect successors_after("replace a/x why with a b/z b") == [[1, 2], [], []]
+  expect successors_after("move b c\nreplace a/x why with c\nmove a/s c/s") == [[2], [], []]
+  expect refusal("replace a why with b a/x") == "1: a/x is withdrawn, so it can't be a successor"
+  expect refusal("withdraw a why\nrefer a/x to a")
+    == "2: a is withdrawn, so it can't be a successor"
+  expect refusal("move b c\nreplace a why with b") == "2: b is retired: b/z is now at c/z"
+  expect refusal("replace a why with c\nmove b c") == "1: c isn't published"
+}

@@ -327,6 +327,15 @@ pub fn Register.refer(edit self, ids: [Size], successors: [Size]) {
   for id in ids { @datasets[id].succession = succession }
 }
 
+// Takes over the successors of a draft, which has the same datasets and withdrawals.
+pub fn Register.copy_successors(edit self, draft: Register) {
+  require draft.datasets.size == @datasets.size
+  require every id, dataset in draft.datasets { dataset.notice == @datasets[id].notice }
+
+  @successions = draft.successions
+  for id, dataset in draft.datasets { @datasets[id].succession = dataset.succession }
+}
+
 pub fn Register.record_plan(edit self, sha256: Str) {
   @plans.add(sha256)
   @last_plan = sha256
