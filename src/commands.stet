@@ -3,6 +3,7 @@ import system
 import time
 import ./audit
 import ./contents
+import ./notices
 import ./places
 import ./plan
 import ./site { Refused, refused }
@@ -112,6 +113,7 @@ pub fn apply(path: Path, plan_file: Path, is_dry_run: Bool) {
 
   change = Change { was, now }
   show(if is_dry_run { opened.preview(change) } else { opened.commit(change) })
+  for location in notices.updated(change.was, change.now) { say("update {location}") }
   ids = List.filled_by(change.now.datasets.size, id => id)
   moved = ids.count(id => change.first_location(id) != change.now.datasets[id].location)
   counts = "{moved} moved, {ids.count(id => change.withdraws(id))} withdrawn"

@@ -31,6 +31,17 @@ pub fn before_moves(register: Register, earlier: Register) -> List<Notice?> {
   with_lists(register, listed)
 }
 
+// The new locations of the notices that both registers have, and whose text differs.
+pub fn updated(was: Register, now: Register) -> List<Text> {
+  present = of(now)
+  var locations = List<Text>()
+  for id, earlier in of(was) {
+    if earlier is not none and earlier != present[id] { locations.push(now.datasets[id].location) }
+  }
+
+  in_byte_order(locations)
+}
+
 // For each succession, the locations of the datasets that it leads to.
 pub fn lists(register: Register) -> List<List<Text>> {
   follow(register).map(ids => in_byte_order(ids.map(id => register.datasets[id].location)))
