@@ -75,7 +75,7 @@ None.
   ACLs of the one that it's made in, whatever the umask. Existing withdrawn and rescued folders stay
   as they are. A user who isn't in that group may not be able to do this, and then gets their umask.
 - Commands wait for each other. One that writes first finishes any interrupted change, and until
-  then `audit`, `list` and a dry run refuse.
+  then `audit`, `list`, `where` and a dry run refuse.
 - Finishing a change takes the rights to make it. Someone without them is told which folder or
   dataset stops them, and the site takes no other change until it's finished.
 - Leftovers that a user may not clear away are renamed to oldpaths/staging.set-aside-N or

@@ -180,4 +180,23 @@ pub fn list(path: Path, within: Str) {
   )
 }
 
+// Prints the dataset that was published as `file`, and then those that its notice lists.
+pub fn locate(path: Path, file: Str) {
+  claim never uses files except [files.read, site.open_to_read]
+
+  register = site.open_to_read(path).register()
+  dataset = register.dataset_at(file) else fail refused(
+    if register.knows(file) { "{file} is a folder" } else { "{file} isn't published" }
+  )
+
+  var locations: List<Text> = [dataset.location]
+  if dataset.succession is some(own) { locations.extend(notices.lists(register)[own]) }
+  io.with_stdout(
+    add => for location in locations {
+      kind = if register.is_withdrawn(location) { "notice" } else { "data" }
+      add(system.raw_name_bytes("{kind}\t{location}\n"))
+    }
+  )
+}
+
 fn say(line: Str) { Console.line(system.unquoted_line(line)) }

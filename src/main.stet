@@ -32,6 +32,7 @@ type Command =
   | repair(site: cli.File)  // finish an interrupted change, and restore links and notices
   | audit(site: cli.File)  // try every path ever published
   | list(site: cli.File, Listing)  // show every path ever published, and where it leads
+  | where(site: cli.File, path: Text)  // show where a file's data is now
 
 data Applying {
   dry_run: Bool,  // show what would be done, and change nothing
@@ -54,6 +55,7 @@ fn run(command: Command) {
     :repair(folder) => commands.repair(folder.path())
     :audit(folder) => commands.audit_site(folder.path())
     :list(folder, listing) => commands.list(folder.path(), listing.within)
+    :where(folder, path) => commands.locate(folder.path(), path)
   }
 }
 

@@ -47,6 +47,8 @@ test "a notice keeps up with a split, a merge and a correction" with scenarios {
         + "applied: 4 moved, 3 withdrawn\n"
     expect visit("health/flu.csv")
       == flu_heading + "See: uk/all.csv\nAlso withdrawn: welfare/regions/west.csv\n"
+    expect succeed("where site health/flu.csv")
+      == "notice\twelfare/flu.csv\ndata\tuk/all.csv\nnotice\twelfare/regions/west.csv\n"
 
     expect apply(correction)
       == "link uk/all.csv -> uk/totals.csv\nupdate welfare/flu.csv\n"
@@ -127,5 +129,22 @@ test "a notice from an earlier version can be given successors" with scenarios {
     expect apply("refer old to new") == "update old\napplied: 0 moved, 0 withdrawn\n"
     expect visit("old") == "gone\nSee: new\n"
     _ = succeed("audit site")
+  })
+}
+
+test "where takes any path that a file ever had, and nothing else" with scenarios {
+  with_site(["a/x", "a/y"], () => {
+    _ = apply("move a b\nwithdraw b/y why")
+    expect succeed("where site {each("a/x", "b/x")}") == "data\tb/x\n"
+    expect succeed("where site a/y") == "notice\tb/y\n"
+
+    write_file("site/public/b/draft", "")
+    expect run_command("where site a") == refusal("a is a folder")
+    expect run_command("where site b/draft") == refusal("b/draft isn't published")
+    expect run_command("where site").exit_code == 2
+
+    write_file("site/oldpaths/pending.json", "")
+    expect run_command("where site a/x")
+      == refusal("a change was interrupted. To finish it, run oldpaths repair")
   })
 }
