@@ -3,7 +3,7 @@ import file_details
 import io
 import server/scenarios { run_command, write_file }
 import ./model {
-  Dataset, Lines, Plan, Step, all_places, link_on_way, links_on_disk, pick, site_state,
+  Dataset, Lines, Plan, Step, all_places, link_on_way, links_on_disk, pick, served_for, site_state,
   with_history, write_plan,
 }
 import ./scenes { by_hand, listing, read_in_site, visit }
@@ -156,10 +156,11 @@ test "a change to a damaged tree destroys no file, and mends every path or chang
     }
 
     contents = List.filled_by(outcome.size, id => {
-      withdrawal = outcome[id].withdrawal else return editions[id]
-      notice = file_at(outcome[id].location)
-      expect notice is some(text) and text.ends_with("Reason: {withdrawal.reason}\n")
-      notice
+      if outcome[id].withdrawal is none {
+        editions[id]
+      } else {
+        some(served_for(outcome, outcome[id]))
+      }
     })
 
     expect broken_paths(outcome, contents).is_empty()

@@ -1,7 +1,7 @@
 // Generated plans on generated trees, cut short by faults.
 import server/scenarios { read_file, run_command, write_file }
 import ./model { Dataset, Lines, Step, expect_rules_hold, with_history, write_plan }
-import ./scenes { succeed, visit }
+import ./scenes { succeed, visit, is_working_notice }
 
 type History = List<Step> where it.size <= 3
 
@@ -16,7 +16,7 @@ fn with_plan_ready(history: History, lines: Lines, scene: fn([Dataset], [Dataset
 
 fn shows(text: Str, dataset: Dataset) -> Bool {
   withdrawal = dataset.withdrawal else return text == dataset.contents
-  text.ends_with("Reason: {withdrawal.reason}\n")
+  is_working_notice(text, withdrawal.heading())
 }
 
 fn expect_old_paths_work(before: [Dataset], after: [Dataset]) {

@@ -7,7 +7,16 @@ pub type Name = a | b | c
 pub type Place = List<Name> where 1 <= it.size <= 3
 
 // A number picks one of the files and folders that exist at that line, or of those that ever did.
-pub type Line = move(u8, Place) | move_back(u8, u8) | move_old(u8, Place) | withdraw(u8)
+// `refer` picks a withdrawn dataset, or a folder that has one.
+pub type Line =
+  | move(u8, Place)
+  | move_back(u8, u8)
+  | move_old(u8, Place)
+  | withdraw(u8)
+  | replace(u8, Successors)
+  | refer(u8, Successors)
+
+pub type Successors = List<u8> where 1 <= it.size <= 2
 pub type Lines = List<Line> where 1 <= it.size <= 4
 
 // Most long plans have a line that's refused, so `fair_plan` leaves those lines out.
@@ -30,7 +39,7 @@ pub data Dataset {
   withdrawal: Withdrawal? = none,
 }
 
-pub data Withdrawal { reason: Text, archived_at: Text }
+pub data Withdrawal { reason: Text, named: Text, archived_at: Text, successors: List<Int> = [] }
 
 // `outcome` is none if the plan has to be refused.
 pub data Plan { text: Text, outcome: List<Dataset>? }
@@ -86,7 +95,11 @@ fn withdraw(datasets: [Dataset], before: [Dataset], place: Str, reason: Str) -> 
   var changed = copy datasets
   for id, edit dataset in changed {
     if is_within(dataset.location, place) and dataset.withdrawal is none {
-      dataset.withdrawal = Withdrawal { reason, archived_at: before[id].location }
+      dataset.withdrawal = Withdrawal {
+        reason,
+        named: dataset.location,
+        archived_at: before[id].location,
+      }
     }
   }
 
@@ -96,16 +109,118 @@ fn withdraw(datasets: [Dataset], before: [Dataset], place: Str, reason: Str) -> 
   }
 }
 
+// Gives the datasets that `is_chosen` picks the successors at `new_places`, or refuses with none.
+fn with_successors(
+  datasets: [Dataset],
+  new_places: [Text],
+  is_chosen: fn(Int) -> Bool,
+) -> List<Dataset>? {
+  var successors = List<Int>(), changed = copy datasets
+  for place in new_places {
+    served = ids_of(datasets)
+      .filter(id => is_within(datasets[id].location, place) and datasets[id].withdrawal is none)
+    if served.is_empty() { return none }
+    successors.extend(served)
+  }
+
+  for id, edit dataset in changed {
+    if not is_chosen(id) { continue }
+    dataset.withdrawal = Withdrawal { ..try dataset.withdrawal, successors }
+  }
+
+  changed
+}
+
+fn ids_of(datasets: [Dataset]) -> List<Int> { List.filled_by(datasets.size, id => id) }
+
+fn replace_with(
+  datasets: [Dataset],
+  before: [Dataset],
+  place: Str,
+  reason: Str,
+  new_places: [Text],
+) -> Plan {
+  outcome = if withdraw(datasets, before, place, reason).outcome is some(changed) {
+    with_successors(changed, new_places, id => changed[id] != datasets[id])
+  } else {
+    none
+  }
+
+  Plan { text: "replace {place} {reason} with {new_places.join(" ")}\n", outcome }
+}
+
+fn refer(datasets: [Dataset], number: u8, new_places: [Text]) -> Plan {
+  withdrawn = datasets.filter(dataset => dataset.withdrawal is not none)
+  place = pick(current_places(if withdrawn.is_empty() { datasets } else { withdrawn }), number)
+  Plan {
+    text: "refer {place} to {new_places.join(" ")}\n",
+    outcome: with_successors(datasets, new_places, id => is_within(datasets[id].location, place)),
+  }
+}
+
+// The datasets in a notice's list, in its order.
+fn listed(datasets: [Dataset], dataset: Dataset) -> List<Dataset> {
+  var found = List<Dataset>()
+  for id in dataset.withdrawal?.successors else [] {
+    further = listed(datasets, datasets[id])
+    for end in if further.is_empty() { List<Dataset>() + [datasets[id]] } else { further } {
+      found.push_unique(end)
+    }
+  }
+
+  found.sorted_by(end => end.location)
+}
+
+pub fn Withdrawal.heading(self) -> Text {
+  "This dataset has been withdrawn.\n\nDataset: {@named}\nWithdrawn: 2027-03-01\nReason: {@reason}\n"
+}
+
+// What a visitor gets from any of a dataset's paths.
+pub fn served_for(datasets: [Dataset], dataset: Dataset) -> Text {
+  withdrawal = dataset.withdrawal else return dataset.contents
+  lines = listed(datasets, dataset).map(end => {
+    Text("{if end.withdrawal is none { "See" } else { "Also withdrawn" }}: {end.location}\n")
+  })
+
+  withdrawal.heading() + lines.join("")
+}
+
+fn expected_updates(before: [Dataset], after: [Dataset]) -> List<Text> {
+  ids_of(before)
+    .filter(id => before[id].withdrawal is not none)
+    .filter(id => served_for(before, before[id]) != served_for(after, after[id]))
+    .map(id => Text("update {after[id].location}"))
+    .sorted()
+}
+
+fn expected_where(datasets: [Dataset], dataset: Dataset) -> Text {
+  var text = ""
+  for found in List<Dataset>() + [dataset] + listed(datasets, dataset) {
+    text.add("{if found.withdrawal is none { "data" } else { "notice" }}\t{found.location}\n")
+  }
+
+  text
+}
+
 // `number` makes each plan's text and reasons its own.
 pub fn write_plan(datasets: [Dataset], lines: Lines, number: Int, is_fair: Bool) -> Plan {
   var text = "# {number}\n", draft = copy datasets
   for index, line in lines {
     (current, ever) = (current_places(draft), all_places(draft))
+    reason: Text = "why-{number}-{index}"
     step = match line {
       :move(from, to) => move(draft, pick(current, from), path_of(to))
       :move_back(from, to) => move(draft, pick(current, from), pick(ever, to))
       :move_old(from, to) => move(draft, pick(ever, from), path_of(to))
-      :withdraw(place) => withdraw(draft, datasets, pick(current, place), "why-{number}-{index}")
+      :withdraw(place) => withdraw(draft, datasets, pick(current, place), reason)
+      :replace(place, new) => replace_with(
+        draft,
+        datasets,
+        pick(current, place),
+        reason,
+        new.map(at => pick(current, at)),
+      )
+      :refer(place, new) => refer(draft, place, new.map(at => pick(current, at)))
     }
 
     if step.outcome is none and is_fair { continue }
@@ -130,11 +245,15 @@ fn carry_out(edit datasets: List<Dataset>, edit applied: Applied, plan: Plan) {
   exit_code = if plan.outcome is none { 1 } else { 0 }
   before = site_state()
   write_file("plan", plan.text)
-  expect run_command("apply site plan --dry-run").exit_code == exit_code
-  expect site_state() == before
+  preview = run_command("apply site plan --dry-run")
+  expect preview.exit_code == exit_code and site_state() == before
 
-  expect run_command("apply site plan").exit_code == exit_code
+  result = run_command("apply site plan")
+  expect result.exit_code == exit_code and result.stderr == preview.stderr
+  expect result.stdout == preview.stdout.replace("dry run: ", "applied: ")
   if plan.outcome is some(outcome) {
+    updates = result.stdout.lines().filter(line => line.starts_with("update "))
+    expect updates.map(line => Text(line)) == expected_updates(datasets, outcome)
     datasets = outcome
     applied = Applied { plans: applied.plans + [plan.text], datasets: datasets.size }
   } else {
@@ -261,15 +380,13 @@ pub fn expect_rules_hold(datasets: [Dataset]) {
   expect links.keys().all(link => places(paths).has(link))
 
   for dataset in datasets {
+    if dataset.withdrawal is some(withdrawal) {
+      expect read_file("site/oldpaths/withdrawn/{withdrawal.archived_at}") == dataset.contents
+      expect succeed("where site {dataset.paths[0]}") == expected_where(datasets, dataset)
+    }
+
     for path in dataset.paths {
-      if dataset.withdrawal is some(withdrawal) {
-        expect visit(path) is some(text)
-          and text.starts_with("This dataset has been withdrawn.")
-          and text.ends_with("Reason: {withdrawal.reason}\n")
-        expect read_file("site/oldpaths/withdrawn/{withdrawal.archived_at}") == dataset.contents
-      } else {
-        expect visit(path) == dataset.contents
-      }
+      expect visit(path) == served_for(datasets, dataset)
 
       // One link is enough to get there.
       link = link_on_way(links, path) else continue
@@ -284,6 +401,7 @@ pub fn expect_rules_hold(datasets: [Dataset]) {
     }
   }
 
+  expect not listing("oldpaths").any(file => file.starts_with("rescued/"))
   expect succeed("list site") == expected_list(datasets)
   _ = succeed("audit site")
 }
@@ -317,4 +435,11 @@ pub fn with_history(history: [Step], scene: fn([Dataset])) {
 
 test "every path keeps its meaning through any history" (history: History) with scenarios {
   with_history(history, _ => {})
+}
+
+// A line to a plan, and none that's refused, so that successors are replaced in their turn.
+type Successions = List<Line> where 6 <= it.size <= 14
+
+test "every notice's list keeps up through a run of plans" (lines: Successions) with scenarios {
+  with_history(lines.map(line => Step.fair_plan([line])), _ => {})
 }

@@ -49,6 +49,14 @@ pub fn apply(plan_text: Str) -> Text {
 // What a visitor to the site gets, as the system follows the links.
 pub fn visit(path: Str) -> Text? { read_in_site("public/{path}") }
 
+// Whether `text` is this heading and then a list, if any, of paths that a visitor can get.
+pub fn is_working_notice(text: Str, heading: Str) -> Bool {
+  list = text.strip_prefix(heading) else return false
+  list.lines().all(line => {
+    line.cut_text(": ") is ("See" | "Also withdrawn", some(path)) and visit(path) is not none
+  })
+}
+
 // `read_file` follows no link, and sees only one name of a file that has several.
 pub fn read_in_site(path: Str) -> Text? {
   main_host().run_function(() => {
