@@ -254,6 +254,14 @@ test "files that were saved together during a change are rescued together" with 
   })
 }
 
+test "a file that was saved at the top of the tree is rescued too" with scenarios {
+  with_site([], () => {
+    write_file("site/oldpaths/exchange/links/draft", "new")
+    expect run_command("repair site").exit_code == 0
+    expect listing("oldpaths") == ["register.json", "rescued/1/draft"]
+  })
+}
+
 test "a rescue takes a few file operations for each file, however many there are" with scenarios {
   with_site([], () => {
     count = each(10, 200)

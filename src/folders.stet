@@ -75,7 +75,11 @@ fn default_acl_of(folder: io.Folder) -> List<u8> {
 
 // Where the system can't be asked, a lack of permission shows when the change is made.
 pub fn check_can_write(top: io.Folder, path: Str) {
-  if FileControl.check_write_access_in(top.subfolder(path).handle, "", false) is :failed(reason) {
-    fail top.error(path, reason)
+  answer = if path.is_empty() {
+    FileControl.check_write_access_in(top.handle, "", false)
+  } else {
+    FileControl.check_write_access_in(top.subfolder(path).handle, "", false)
   }
+
+  if answer is :failed(reason) { fail top.error(path, reason) }
 }
