@@ -19,11 +19,23 @@ pub fn heading(location: Str, reason: Str, today: Date) -> Text {
 }
 
 // Each dataset's notice, if it's withdrawn.
-pub fn of(register: Register) -> List<Notice?> { with_lists(register, lists(register)) }
+pub fn of(register: Register) -> List<Notice?> {
+  claim has_headings(result, register)
+
+  with_lists(register, lists(register))
+}
+
+// Just the withdrawn datasets have notices, and each begins as it did when it was written.
+pub spec fn has_headings(notices: [Notice?], register: Register) -> Bool {
+  notices.size == register.datasets.size
+    and every id, dataset in register.datasets { notices[id]?.heading == dataset.notice }
+}
 
 // The same, but listing each dataset by the path that it had in `earlier`. That path works all
 // through a change, while a new location only does once the dataset has arrived.
 pub fn before_moves(register: Register, earlier: Register) -> List<Notice?> {
+  claim has_headings(result, register)
+
   listed = follow(register).map(ids => {
     in_byte_order(ids.map(id => (earlier.datasets.get(id) else register.datasets[id]).location))
   })
@@ -65,6 +77,8 @@ fn follow(register: Register) -> List<Set<Size>> {
 }
 
 fn with_lists(register: Register, listed: [List<Text>]) -> List<Notice?> {
+  claim has_headings(result, register)
+
   texts = listed.map(paths => Frozen.of(list_text(register, paths)))
   no_list = Frozen.of(Text(""))
   register.datasets.map(dataset => {

@@ -119,6 +119,8 @@ pub fn apply(was: Register, steps: [Step], today: Date) -> Register {
       }
     }
 
+    invariant draft.successions.starts_with(was.successions)
+
     take_step(edit draft, step, today)
   }
 
@@ -126,7 +128,9 @@ pub fn apply(was: Register, steps: [Step], today: Date) -> Register {
   for id, dataset in draft.datasets {
     invariant now.datasets.size == was.datasets.size and now.follows_from(was)
     invariant every other in 0..now.datasets.size {
-      now.datasets[other] == if other < id { draft.datasets[other] } else { was.datasets[other] }
+      now.datasets[other].is_like(
+        if other < id { draft.datasets[other] } else { was.datasets[other] }
+      )
     }
 
     invariant every path, publication in now.paths {
@@ -134,11 +138,11 @@ pub fn apply(was: Register, steps: [Step], today: Date) -> Register {
         or (publication.dataset < id and now.datasets[publication.dataset].location == path)
     }
 
-    prove now.datasets[id] == was.datasets[id]
+    prove now.datasets[id].is_like(was.datasets[id])
     prove was.datasets[id].notice is none or dataset.notice == was.datasets[id].notice
     now.relocate(id, dataset.location, today) catch _ { panic("the draft accepted this path") }
     if dataset.notice is some(notice) { now.withdraw(id, notice) }
-    prove now.datasets[id] == dataset
+    prove now.datasets[id].is_like(dataset)
   }
 
   now.copy_successors(draft)
@@ -190,6 +194,11 @@ spec fn Step.withdraws(self, location: [u8]) -> Bool {
   @action is :withdraw(_) | :replace(_, _) and is_covered(location, @path)
 }
 
+spec fn Step.gives_successors(self, location: [u8], is_withdrawn: Bool) -> Bool {
+  is_covered(location, @path)
+    and (@action is :refer(_) or (@action is :replace(_, _) and not is_withdrawn))
+}
+
 fn take_step(edit draft: Register, step: Step, today: Date) {
   spec was = old draft.datasets
   claim if succeeds { draft.datasets.size == was.size }
@@ -204,6 +213,15 @@ fn take_step(edit draft: Register, step: Step, today: Date) {
     }
   }
 
+  claim if succeeds {
+    every id, dataset in was {
+      step.gives_successors(dataset.location, dataset.notice is not none)
+        or draft.datasets[id].succession == dataset.succession
+    }
+  }
+
+  claim draft.successions.starts_with(old draft.successions)
+
   ids = draft.datasets_within(step.path) catch absent { fail step.refused("{absent}") }
   match step.action {
     :move(to) => {
@@ -212,6 +230,7 @@ fn take_step(edit draft: Register, step: Step, today: Date) {
         invariant every other, dataset in was {
           if ids[..done].has(other) {
             becomes(dataset, draft.datasets[other], step.sends(dataset.location), false)
+              and draft.datasets[other].succession == dataset.succession
           } else {
             draft.datasets[other] == dataset
           }
@@ -238,6 +257,14 @@ fn take_step(edit draft: Register, step: Step, today: Date) {
 
 fn withdraw(edit draft: Register, step: Step, ids: [Size], reason: Str, today: Date) {
   spec was = old draft.datasets
+  proved require every id in ids { id < draft.datasets.size }
+  claim draft.datasets.size == was.size and draft.successions == old draft.successions
+  claim if succeeds {
+    every id, dataset in was {
+      becomes(dataset, draft.datasets[id], dataset.location, ids.has(id))
+        and draft.datasets[id].succession == dataset.succession
+    }
+  }
 
   if ids.all(id => draft.datasets[id].notice is not none) {
     fail step.refused("{step.path} is already withdrawn")
@@ -246,6 +273,7 @@ fn withdraw(edit draft: Register, step: Step, ids: [Size], reason: Str, today: D
   for done, id in ids {
     invariant every other, dataset in was {
       becomes(dataset, draft.datasets[other], dataset.location, ids[..done].has(other))
+        and draft.datasets[other].succession == dataset.succession
     }
 
     draft.withdraw(id, notices.heading(draft.datasets[id].location, reason, today))

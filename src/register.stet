@@ -321,19 +321,42 @@ pub fn Register.refer(edit self, ids: [Size], successors: [Size]) {
   require every id in ids { id < @datasets.size and @datasets[id].notice is not none }
   require every id in successors { id < @datasets.size and @datasets[id].notice is none }
   require not successors.is_empty()
+  claim @successions == old @successions + [copy successors]
+  claim @datasets.size == old @datasets.size and every id, dataset in old @datasets {
+    @datasets[id]
+      == if ids.has(id) {
+        Dataset { ..dataset, succession: old @successions.size }
+      } else {
+        dataset
+      }
+  }
 
   succession = @successions.size
   @successions.push(copy successors)
-  for id in ids { @datasets[id].succession = succession }
+  for done, id in ids {
+    invariant @datasets.size == old @datasets.size and every other, dataset in old @datasets {
+      @datasets[other]
+        == if ids[..done].has(other) { Dataset { ..dataset, succession } } else { dataset }
+    }
+
+    @datasets[id].succession = succession
+  }
 }
 
-// Takes over the successors of a draft, which has the same datasets and withdrawals.
+// Takes over the successors of a draft whose datasets are otherwise the same.
 pub fn Register.copy_successors(edit self, draft: Register) {
-  require draft.datasets.size == @datasets.size
-  require every id, dataset in draft.datasets { dataset.notice == @datasets[id].notice }
+  proved require draft.datasets.size == @datasets.size
+    and every id, dataset in draft.datasets { dataset.is_like(@datasets[id]) }
 
+  claim @datasets == draft.datasets and @successions == draft.successions
+
+  @datasets = draft.datasets
   @successions = draft.successions
-  for id, dataset in draft.datasets { @datasets[id].succession = dataset.succession }
+}
+
+// Whether they only differ in their successors.
+pub spec fn Dataset.is_like(self, other: Dataset) -> Bool {
+  @location == other.location and @sha256 == other.sha256 and @notice == other.notice
 }
 
 pub fn Register.record_plan(edit self, sha256: Str) {

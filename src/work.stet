@@ -265,6 +265,7 @@ fn Planner.add_arrival(self, edit work: Work, arrival: Str) {
     if found is some(original) { is_source(original.path, id, @change) }
   }
 
+  proved require notices.has_headings(@first_notices, @change.now)
   proved require every path, part in work.parts { belongs_at(part, path, @change) }
   claim every path, part in work.parts { belongs_at(part, path, @change) }
   claim identical(work.links, old work.links) and identical(work.to_archive, old work.to_archive)
