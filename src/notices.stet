@@ -22,6 +22,8 @@ pub fn heading(location: Str, reason: Str, today: Date) -> Text {
 pub fn of(register: Register) -> List<Notice?> {
   claim has_headings(result, register)
 
+  claim has_lists(result, register, lists(register))
+
   with_lists(register, lists(register))
 }
 
@@ -29,6 +31,18 @@ pub fn of(register: Register) -> List<Notice?> {
 pub spec fn has_headings(notices: [Notice?], register: Register) -> Bool {
   notices.size == register.datasets.size
     and every id, dataset in register.datasets { notices[id]?.heading == dataset.notice }
+}
+
+spec fn has_lists(notices: [Notice?], register: Register, listed: [List<Text>]) -> Bool {
+  every id, dataset in register.datasets {
+    if notices.get(id) is some(some(notice)) {
+      if dataset.succession is some(own) {
+        listed.get(own) is some(paths) and notice.list.value == list_text(register, paths)
+      } else {
+        notice.list.is_empty()
+      }
+    }
+  }
 }
 
 // The same, but listing each dataset by the path that it had in `earlier`. That path works all
@@ -56,20 +70,119 @@ pub fn updated(was: Register, now: Register) -> List<Text> {
 
 // For each succession, the locations of the datasets that it leads to.
 pub fn lists(register: Register) -> List<List<Text>> {
+  claim result.size == register.successions.size
+
+  // A list has the present location of each dataset that its successors lead to, and nothing else.
+  claim every succession, list in result {
+    every id, dataset in register.datasets {
+      list.has(dataset.location) == leads_to(register, succession, id)
+    }
+  }
+
+  claim every list in result {
+    every path in list { register.dataset_at(path)?.location == path }
+  }
+
+  // A reader is always sent somewhere, and never to a notice that only sends them on again.
+  claim every list in result {
+    not list.is_empty() and every path in list { register.dataset_at(path)?.succession is none }
+  }
+
   follow(register).map(ids => in_byte_order(ids.map(id => register.datasets[id].location)))
+}
+
+// Whether following these successors, to any depth, ends at that dataset.
+spec fn leads_to(register: Register, succession: Size, end: Size) -> Bool {
+  require succession < register.successions.size
+  decreases register.successions.size - succession
+
+  any id in register.successions[succession] {
+    if register.datasets[id].succession is some(next) {
+      leads_to(register, next, end)
+    } else {
+      id == end
+    }
+  }
+}
+
+spec fn are_ends(ends: Set<Size>, register: Register, succession: Size) -> Bool {
+  require succession < register.successions.size
+
+  not ends.is_empty()
+    and (every id in ends {
+      id < register.datasets.size and register.datasets[id].succession is none
+    })
+    and every id: Size { ends.has(id) == leads_to(register, succession, id) }
 }
 
 // It starts from the newest succession, since one only leads on to later ones. So each is followed
 // once, however long a chain is.
 fn follow(register: Register) -> List<Set<Size>> {
+  claim result.size == register.successions.size
+  claim every succession, ends in result { are_ends(ends, register, succession) }
+
   var reached = List.filled(register.successions.size, Set<Size>())
   for succession in reverse 0..register.successions.size {
+    invariant reached.size == register.successions.size
+    invariant every done in succession..reached.size { are_ends(reached[done], register, done) }
+
     var ends = Set<Size>(), onward = Set<Size>()
-    for id in register.successions[succession] {
+    successors = register.successions[succession]
+    for done, id in successors {
+      invariant every end: Size {
+        ends.has(end) == (successors[..done].has(end) and register.datasets[end].succession is none)
+      }
+
+      invariant every next: Size {
+        onward.has(next)
+          == any seen in successors[..done] { register.datasets[seen].succession == next }
+      }
+
       if register.datasets[id].succession is some(next) { onward.add(next) } else { ends.add(id) }
     }
 
-    for next in onward { ends.add_all(reached[next]) }
+    prove every next in onward { succession < next < reached.size }
+    prove every next in onward {
+      every end in reached[next] {
+        leads_to(register, next, end) and leads_to(register, succession, end)
+      }
+    }
+
+    prove every end in ends { leads_to(register, succession, end) }
+    spec direct = ends
+    for next in onward {
+      invariant every end: Size {
+        ends.has(end)
+          == (direct.has(end)
+            or any seen in onward { not _rest.has(seen) and reached[seen].has(end) })
+      }
+
+      ends.add_all(reached[next])
+    }
+
+    spec first = successors[0]
+    prove if register.datasets[first].succession is some(next) {
+      onward.has(next) and ends.has(reached[next].keys()[0])
+    } else {
+      ends.has(first)
+    }
+
+    prove every end in ends { leads_to(register, succession, end) }
+    prove every id in successors {
+      if register.datasets[id].succession is some(next) {
+        onward.has(next) and every end: Size {
+          if leads_to(register, next, end) { ends.has(end) }
+        }
+      } else {
+        ends.has(id)
+      }
+    }
+
+    prove every end: Size {
+      if leads_to(register, succession, end) { ends.has(end) }
+    }
+
+    prove are_ends(ends, register, succession)
     reached[succession] = ends
   }
 
@@ -77,7 +190,7 @@ fn follow(register: Register) -> List<Set<Size>> {
 }
 
 fn with_lists(register: Register, listed: [List<Text>]) -> List<Notice?> {
-  claim has_headings(result, register)
+  claim has_headings(result, register) and has_lists(result, register, listed)
 
   texts = listed.map(paths => Frozen.of(list_text(register, paths)))
   no_list = Frozen.of(Text(""))
