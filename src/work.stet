@@ -91,6 +91,11 @@ pub fn of(change: Change, survey: Survey) -> Work {
     }
   }
 
+  // Each notice ends up with its present list, and nothing else is rewritten.
+  claim if succeeds {
+    ends_with_right_lists(result.parts, result.rewrites, change.now, survey)
+  }
+
   // Whatever is staged goes into the tree, by itself or in its folder.
   claim if succeeds { result.delivers_parts() }
 
@@ -179,6 +184,25 @@ spec fn Survey.has_entry(self, path: Str, entry: layout.Entry, register: Registe
     :link(target) =>
       @tree.get(path) is some(:link(text)) and text == tree_paths.link_text(path, target)
   }
+}
+
+spec fn ends_with_right_lists(
+  parts: Map<Text, Part>,
+  rewrites: Map<Text, Notice>,
+  register: Register,
+  survey: Survey,
+) -> Bool {
+  wanted = notices.of(register)
+  (every id, dataset in register.datasets {
+    if wanted[id] is some(notice) {
+      rewrites.has(dataset.location)
+        or parts.get(dataset.location) == :notice(notice)
+        or (not parts.has(dataset.location) and survey.tree.get(dataset.location) == :notice)
+    }
+  })
+    and every path, notice in rewrites {
+      register.paths.get(path) is some(publication) and wanted[publication.dataset] == notice
+    }
 }
 
 spec fn Work.delivers_parts(self) -> Bool {
@@ -306,6 +330,8 @@ fn Planner.add_arrival(self, edit work: Work, arrival: Str) {
 
 // The notices whose lists won't be right once these parts have arrived.
 fn Planner.rewrites(self, parts: Map<Text, Part>) -> Map<Text, Notice> {
+  claim ends_with_right_lists(parts, result, @change.now, @survey)
+
   var rewrites = Map<Text, Notice>()
   for id, wanted in notices.of(@change.now) {
     notice = wanted else continue
