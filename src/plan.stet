@@ -94,6 +94,9 @@ pub fn apply(was: Register, steps: [Step], today: Date) -> Register {
   // Each dataset ends up where the steps send it, and is withdrawn only if one of them says so.
   claim if succeeds { is_outcome(was.datasets, steps, result.datasets) }
 
+  // Each dataset has just the successors that the steps give it, or else those that it had.
+  claim if succeeds { has_successors_after(was, steps, result) }
+
   // A dataset that the plan doesn't name is left alone.
   claim if succeeds {
     every id, dataset in was.datasets {
@@ -120,6 +123,7 @@ pub fn apply(was: Register, steps: [Step], today: Date) -> Register {
     }
 
     invariant draft.successions.starts_with(was.successions)
+    invariant has_successors_after(was, steps[..done], draft)
 
     take_step(edit draft, step, today)
   }
@@ -182,6 +186,41 @@ spec fn is_withdrawn_by(location: [u8], steps: [Step]) -> Bool {
   is_withdrawn_by(location, earlier) or last.withdraws(location_after(location, earlier))
 }
 
+spec fn has_successors_after(was: Register, steps: [Step], now: Register) -> Bool {
+  every id in 0..was.datasets.size {
+    every other in 0..was.datasets.size {
+      now.has_successor(id, other) == is_successor_after(was, steps, id, other)
+    }
+  }
+}
+
+spec fn is_successor_after(was: Register, steps: [Step], id: Size, other: Size) -> Bool {
+  require id < was.datasets.size and other < was.datasets.size
+
+  last = steps.last() else return was.has_successor(id, other)
+  earlier = steps[..steps.size - 1]
+  (dataset, successor) = (was.datasets[id], was.datasets[other])
+  if last.gives_successors(
+    location_after(dataset.location, earlier),
+    is_gone_after(dataset, earlier),
+  ) {
+    last.names(location_after(successor.location, steps)) and not is_gone_after(successor, steps)
+  } else {
+    is_successor_after(was, earlier, id, other)
+  }
+}
+
+spec fn is_gone_after(dataset: Dataset, steps: [Step]) -> Bool {
+  dataset.notice is not none or is_withdrawn_by(dataset.location, steps)
+}
+
+spec fn Step.names(self, location: [u8]) -> Bool {
+  match @action {
+    :replace(_, places) | :refer(places) => any place in places { is_covered(location, place) }
+    :move(_) | :withdraw(_) => false
+  }
+}
+
 spec fn Step.sends(self, location: [u8]) -> [u8] {
   if @action is :move(to) and is_covered(location, @path) {
     to + location[@path.size..]
@@ -217,6 +256,19 @@ fn take_step(edit draft: Register, step: Step, today: Date) {
     every id, dataset in was {
       step.gives_successors(dataset.location, dataset.notice is not none)
         or draft.datasets[id].succession == dataset.succession
+    }
+  }
+
+  claim if succeeds {
+    every id, dataset in was {
+      every other, successor in draft.datasets {
+        draft.has_successor(id, other)
+          == if step.gives_successors(dataset.location, dataset.notice is not none) {
+            step.names(successor.location) and successor.notice is none
+          } else {
+            (old draft).has_successor(id, other)
+          }
+      }
     }
   }
 
@@ -280,14 +332,30 @@ fn withdraw(edit draft: Register, step: Step, ids: [Size], reason: Str, today: D
   }
 }
 
+spec fn is_served_at(dataset: Dataset, places: [Text]) -> Bool {
+  dataset.notice is none and any place in places { is_covered(dataset.location, place) }
+}
+
 // The datasets at these places that aren't withdrawn. Each place has to have one.
 fn successors_at(draft: Register, step: Step, places: Places) -> List<Size> {
+  claim if succeeds {
+    every id, dataset in draft.datasets { result.has(id) == is_served_at(dataset, places) }
+  }
+
   var successors = Set<Size>()
-  for place in places {
+  for done, place in places {
+    invariant every id, dataset in draft.datasets {
+      successors.has(id) == is_served_at(dataset, places[..done])
+    }
+
     ids = draft.datasets_within(place) catch absent { fail step.refused("{absent}") }
     served = ids.filter(id => draft.datasets[id].notice is none)
     if served.is_empty() {
       fail step.refused("{place} is withdrawn, so it can't be a successor")
+    }
+
+    prove every id, dataset in draft.datasets {
+      served.has(id) == (dataset.notice is none and is_covered(dataset.location, place))
     }
 
     successors.extend(served)

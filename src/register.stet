@@ -354,6 +354,10 @@ pub fn Register.copy_successors(edit self, draft: Register) {
   @successions = draft.successions
 }
 
+pub spec fn Register.has_successor(self, id: Size, successor: Size) -> Bool {
+  @datasets.get(id)?.succession is some(own) and @successions[own].has(successor)
+}
+
 // Whether they only differ in their successors.
 pub spec fn Dataset.is_like(self, other: Dataset) -> Bool {
   @location == other.location and @sha256 == other.sha256 and @notice == other.notice
