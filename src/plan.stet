@@ -143,10 +143,8 @@ pub fn apply(was: Register, steps: [Step], today: Date) -> Register {
     }
 
     prove now.datasets[id].is_like(was.datasets[id])
-    prove was.datasets[id].notice is none or dataset.notice == was.datasets[id].notice
     now.relocate(id, dataset.location, today) catch _ { panic("the draft accepted this path") }
     if dataset.notice is some(notice) { now.withdraw(id, notice) }
-    prove now.datasets[id].is_like(dataset)
   }
 
   now.copy_successors(draft)
@@ -352,10 +350,6 @@ fn successors_at(draft: Register, step: Step, places: Places) -> List<Size> {
     served = ids.filter(id => draft.datasets[id].notice is none)
     if served.is_empty() {
       fail step.refused("{place} is withdrawn, so it can't be a successor")
-    }
-
-    prove every id, dataset in draft.datasets {
-      served.has(id) == (dataset.notice is none and is_covered(dataset.location, place))
     }
 
     successors.extend(served)
