@@ -1,5 +1,7 @@
 // What a withdrawal notice says. Its heading is written once and kept in the register, and its list
 // is worked out from where the dataset's successors are now.
+part notices_proofs
+
 import system
 import time { Date }
 import ./register { Register }
@@ -20,9 +22,7 @@ pub fn heading(location: Str, reason: Str, today: Date) -> Text {
 
 // Each dataset's notice, if it's withdrawn.
 pub fn of(register: Register) -> List<Notice?> {
-  claim has_headings(result, register)
-
-  claim has_lists(result, register, lists(register))
+  claim has_headings(result, register) and has_lists(result, register, lists(register))
 
   with_lists(register, lists(register))
 }
@@ -105,16 +105,6 @@ spec fn leads_to(register: Register, succession: Size, end: Size) -> Bool {
   }
 }
 
-spec fn are_ends(ends: Set<Size>, register: Register, succession: Size) -> Bool {
-  require succession < register.successions.size
-
-  not ends.is_empty()
-    and (every id in ends {
-      id < register.datasets.size and register.datasets[id].succession is none
-    })
-    and every id: Size { ends.has(id) == leads_to(register, succession, id) }
-}
-
 // It starts from the newest succession, since one only leads on to later ones. So each is followed
 // once, however long a chain is.
 fn follow(register: Register) -> List<Set<Size>> {
@@ -141,14 +131,6 @@ fn follow(register: Register) -> List<Set<Size>> {
       if register.datasets[id].succession is some(next) { onward.add(next) } else { ends.add(id) }
     }
 
-    prove every next in onward { succession < next < reached.size }
-    prove every next in onward {
-      every end in reached[next] {
-        leads_to(register, next, end) and leads_to(register, succession, end)
-      }
-    }
-
-    prove every end in ends { leads_to(register, succession, end) }
     spec direct = ends
     for next in onward {
       invariant every end: Size {
@@ -160,29 +142,7 @@ fn follow(register: Register) -> List<Set<Size>> {
       ends.add_all(reached[next])
     }
 
-    spec first = successors[0]
-    prove if register.datasets[first].succession is some(next) {
-      onward.has(next) and ends.has(reached[next].keys()[0])
-    } else {
-      ends.has(first)
-    }
-
-    prove every end in ends { leads_to(register, succession, end) }
-    prove every id in successors {
-      if register.datasets[id].succession is some(next) {
-        onward.has(next) and every end: Size {
-          if leads_to(register, next, end) { ends.has(end) }
-        }
-      } else {
-        ends.has(id)
-      }
-    }
-
-    prove every end: Size {
-      if leads_to(register, succession, end) { ends.has(end) }
-    }
-
-    prove are_ends(ends, register, succession)
+    proof joins_up(register, succession, reached, ends)
     reached[succession] = ends
   }
 
