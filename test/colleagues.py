@@ -265,6 +265,39 @@ def test_any_plan_names_the_dataset_that_stops_it_and_the_advice_works():
         succeed(B, "audit", "site")
 
 
+def test_a_replaced_dataset_that_can_not_be_read_is_named():
+    if not HARD_LINKS_ARE_PROTECTED:
+        return
+
+    start("h/1", "h/2", mode=0o600)
+    Path("site/public/h/1").write_text("It's longer than its notice.\n" * 100)
+    refused = run(B, ["./oldpaths", *plan("replace h/1 why with h/2")])
+    assert (refused.returncode, refused.stderr) == (3, complaint_about("h/1")), refused.stderr
+
+
+def start_with_list():
+    start("old/1", "new/1")
+    succeed(A, *plan("replace old why with new"), umask=0o077)
+
+
+def test_a_colleague_finishes_any_update_of_a_list():
+    for _ in kills(start_with_list, "move new newer", umask=0o077):
+        assert visit(visit("old/1").split("See: ")[1].strip()) == "new/1"
+        succeed(B, *plan("move new newer"))
+        assert visit("old/1").endswith("why\nSee: newer/1\n")
+        assert records() == ["register.json", "withdrawn"]
+
+
+def test_a_notice_that_can_not_be_rewritten_stops_the_plan_before_it_begins():
+    start_with_list()
+    give("site/public/old", A, 0o2755)
+    before = tree_and_register()
+    refused = run(B, ["./oldpaths", *plan("move new newer")])
+    assert refused.returncode == 3
+    assert refused.stderr == "oldpaths: site/public/old: access is denied\n"
+    assert tree_and_register() == before and "pending.json" not in records()
+
+
 def test_an_owner_outside_the_sites_group_keeps_the_tree_in_that_group():
     web_server = 61033
     for mode in [0o2750, 0o2755]:

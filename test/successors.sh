@@ -6,9 +6,13 @@ files=${FILES:-500}
 editions=${EDITIONS:-10000}
 
 same() { [ "$1" = "$2" ] || { echo "expected '$2', but got '$1'"; exit 1; }; }
-fill() { mkdir -p "site/public/$1"; for file in $(seq "$2"); do echo "$1" > "site/public/$1/$file"; done; }
 list_in() { tail -n +6 "site/public/$1"; }
 listed_paths_work() { list_in "$1" | sed 's/^See: //' | (cd site/public && xargs cat) > /dev/null; }
+
+fill() {
+  mkdir -p "site/public/$1"
+  for file in $(seq "$2"); do echo "$1" > "site/public/$1/$file"; done
+}
 
 latin1=$(printf 'caf\351')
 for folder in first second third; do fill "$folder" "$files"; done
