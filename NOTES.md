@@ -55,8 +55,8 @@ None.
   withdrawn, and can't leave one without successors.
 - Each NEW stands for the datasets there that aren't withdrawn once its line is done, and is refused
   if there are none. Files that are added to that folder later aren't successors.
-- A list follows the reason with no blank line, and names each dataset once. It's in the order of the
-  locations' own bytes, however they're shown.
+- A list follows the reason with no blank line, and names each dataset once. It's in the order of
+  the locations' own bytes, however they're shown.
 - In the middle of a change, or after a crash, a notice may still have its earlier list, or name its
   new successors by the paths that they had before the plan.
 - A notice is outdated if its dataset has successors, and it has the right text followed only by
@@ -84,7 +84,7 @@ None.
   withdrawn until it is. So put a file at that path first, even an empty one.
 - If a site is copied without its hard links during a change, the change can't be finished until the
   copies that are said to be in the way are removed.
-- A pending.json that would forget a path or successors, or undo or reword a withdrawal, is never
-  carried out. Every command refuses until someone removes it.
+- A pending.json that would forget a path, or undo or reword a withdrawal, is never carried out, and
+  nor is one from before the latest `replace` or `refer`. Every command refuses until it's removed.
 - An older register.json is believed, and so is an old pending.json that only undoes a revision or a
   move back.

@@ -2,7 +2,7 @@
 
 Reorganizes a published data tree on Linux, and keeps every path that was ever published working.
 Old paths become symbolic links that point straight to the current location, and a withdrawn
-dataset is replaced by a notice.
+dataset is replaced by a notice, which can list where its data is now.
 
 Build it with `stet build`, and install tmp/main as `oldpaths`.
 
@@ -45,14 +45,76 @@ oldpaths audit site
 | `audit SITE` | Follows every historical path, and checks its link and the contents that it reaches. |
 | `repair SITE` | Finishes an interrupted change, and restores links and notices. |
 | `list SITE [PATH]` | Prints each path, its first date, its status and its dataset's location, between tabs. |
+| `where SITE PATH` | Prints where a file's dataset is now, and then each one that its notice lists. |
 
 The exit code is 1 for a refusal or a failed audit, 2 for a wrong command line, and 3 if a file
 couldn't be read or written. After a crash, run the same command again. A plan that was ever applied
 isn't carried out again, so to repeat one on purpose, change a comment in it. NOTES.md has the finer
 rules.
 
-With 200,000 datasets, a plan took from 4 seconds for one file to 31 for all of them, and up to
-470 MB. An audit of their 600,000 paths took 17 seconds, with tiny files. It reads every dataset once.
+With 200,000 datasets, a plan took from 4 seconds for one file to 31 for all of them, and up to 470
+MB. An audit of their 600,000 paths took 17 seconds, with tiny files. It reads every dataset once.
+
+## Splitting, merging and correcting
+Two more lines of a plan give withdrawn datasets successors:
+
+| Line | What it does |
+|-|-|
+| `replace PATH "REASON" with NEW...` | Withdraws a file or a folder, and gives these successors to each dataset that it withdraws. |
+| `refer PATH to NEW...` | Gives them to a file or a folder that's already all withdrawn, in place of any that it had. |
+
+Each NEW is a published file or folder, named by where it is at that line. It stands for the
+datasets there that aren't withdrawn once the line is done, so publish the new files first.
+
+```sh
+mkdir -p site/public/crime/regions
+for name in all regions/north regions/south regions/west mainland west-v2; do
+  echo 'year,thefts' > site/public/crime/$name.csv
+done
+oldpaths publish site
+
+# A split
+echo 'replace crime/all.csv "Now kept by region." with crime/regions' > split.plan
+oldpaths apply site split.plan
+
+# A merge
+cat > merge.plan <<'END'
+replace crime/regions/north.csv "Merged." with crime/mainland.csv
+replace crime/regions/south.csv "Merged." with crime/mainland.csv
+withdraw crime/regions/west.csv "It named victims."
+END
+oldpaths apply site merge.plan            # prints update crime/all.csv
+cat site/public/crime/all.csv
+```
+
+```text
+This dataset has been withdrawn.
+
+Dataset: crime/all.csv
+Withdrawn: 2027-01-07
+Reason: Now kept by region.
+See: crime/mainland.csv
+Also withdrawn: crime/regions/west.csv
+```
+
+A list follows successors to any depth, and gives their present locations. Any plan that changes one
+rewrites that notice, and prints an `update` line for it.
+
+```sh
+# A correction
+echo 'refer crime/regions/west.csv to crime/west-v2.csv' > correct.plan
+oldpaths apply site correct.plan          # updates both crime/all.csv and crime/regions/west.csv
+oldpaths where site crime/all.csv
+```
+
+```text
+notice	crime/all.csv
+data	crime/mainland.csv
+data	crime/west-v2.csv
+```
+
+Every notice holds its whole list, so replacing 3,000 datasets with 3,000 others writes 9 million
+lines. A plan that rewrote 200,000 short notices took 20 seconds and 390 MB.
 
 ## Sharing a site
 Put the colleagues in one group, here `data`, and give it the site after `init`:
@@ -71,7 +133,7 @@ What people add to `public/` has to be open to the group too. To move or withdra
 must be able to write its folder, and own the file or be able to read and write it. So add files
 with `umask 002`, or run `setfacl -R -d -m g::rwX site/public` once. A dry run doesn't try
 permissions, so a plan that passes one can still fail with exit code 3, which leaves the tree as it
-was.
+was. You must also be able to write the folder of each notice whose list your plan changes.
 
 To mend an existing site, run the same three commands as root, and then `oldpaths repair site`. The
 program never changes the permissions of existing folders in `oldpaths/withdrawn/` and
@@ -91,35 +153,43 @@ The proofs cover what the program decides. What it then does on the disk is only
   fingerprint, and the register that it commits has it. Taking the fingerprint, and counting the
   latest plan of an earlier version's register, are only tested.
 - **A plan** that's accepted sends each dataset where its steps say, withdraws just those that they
-  say, leaves every other dataset alone, and publishes only the places where datasets end up.
-  Reading a plan, which plans are refused and the wording of a notice are only tested.
+  say, gives each just the successors that they say, leaves every other dataset's entry in the
+  register alone, and publishes only the places where datasets end up. Reading a plan, which plans
+  are refused and the wording of a notice are only tested.
+- **A notice** is the text that it was first given, and then its list. That's made from the present
+  location of each dataset that its successors lead to, at any depth, and no other path. Successors
+  never lead in a circle, so the list isn't empty if there are any, and it never names a notice that
+  has a list of its own. Writing those locations out, in order and once each, and what `update` and
+  `where` print are only tested.
 - **The layout** that a change works from has each dataset at its location, and takes every other
   published path there by one link. Each link's target is a real folder or file, behind no other
   link. A folder that moved whole has one link, unless it moved into a folder above it.
 - **The work** that a change plans has each of that layout's links that the tree lacks, and no
   other. It brings each dataset to its location unless a file is there already. For a withdrawn one,
-  it puts the file away and brings the notice. It fills a published path only from its own dataset's
-  place or with its notice, and displaces no file at an unpublished path. That same work is staged,
-  and goes into the tree only once the pending register is saved, and before the register is
-  replaced. Looking at the tree, telling a dataset from a stranger's file at a published path, the
-  relative text of a link, a new folder's permissions and carrying the work out are only tested.
+  it puts the file away and brings the notice, and it leaves every notice with its present list. It
+  fills a published path only from its own dataset's place or with its notice, and displaces no file
+  at an unpublished path. That same work is staged, and goes into the tree only once the pending
+  register is saved, and before the register is replaced. Looking at the tree, telling a dataset or
+  a notice from a stranger's file at a published path, the relative text of a link, a new folder's
+  permissions and carrying the work out are only tested.
 - **The audit** passes only if each path of the register has passed the check of its link, and each
   dataset the check of its contents. That those two checks notice damage is only tested.
-- A dry run and an audit write no files.
+- A dry run, an audit and `where` write no files.
 
 **Checked on every run:** a register that's read obeys its rules, an interrupted change keeps the
-register's paths and notices, and what's swapped out of the tree is only deleted if it's an empty
-folder, or if it was at a published path and is a link, a notice or a file with another name.
+register's paths, notices and earlier successors, and what's swapped out of the tree is only deleted
+if it's an empty folder, or if it was at a published path and is a link, a file with another name or
+a notice, even an outdated one.
 
 **Only tested,** on a simulated disk, apart from the scripts in test/, which use a real one:
 - On the disk, every old path reaches its dataset or notice through at most one link, and a refused
   plan changes nothing. Generated histories are compared with a plain model. They have plans of
-  several lines, new editions, repeated plans, and files published in retired folders and through
-  links.
-- Old paths work after a kill, a power cut or a disk fault, and the plan is then applied whole or
-  not at all. One fixed plan gets every single fault, and is watched at each step. Generated plans
-  get a sample of the faults. `init`, `publish` and `revise` each get every single fault in a fixed
-  case.
+  several lines, successors, new editions, repeated plans, and files published in retired folders
+  and through links.
+- Old paths, and those in notices' lists, work after a kill, a power cut or a disk fault, and the
+  plan is then applied whole or not at all. Two fixed plans get every single fault, and are watched
+  at each step. Generated plans get a sample of the faults. `init`, `publish` and `revise` each get
+  every single fault in a fixed case.
 - Commands that run at once take turns, and a file that someone saves during a change isn't lost.
 - In generated trees that are damaged at drawn places, the audit names exactly the broken paths. A
   plan or a repair there destroys no file, and either mends every link and notice or changes
