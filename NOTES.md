@@ -1,7 +1,11 @@
 # Notes
 
 ## Open questions
-None.
+- Should a dataset with one of litter's names stay a dataset? An earlier version may have published
+  it, or a plan may have given it that name. For now it does, since rules 1, 5 and 7 need that: it
+  moves with its folder, and the audit checks it. There's no way to unpublish it.
+- What should happen to litter that's just where a dataset, a link or a notice has to go? It can't
+  both stay there and be out of the way. For now it's thrown away, though its folder stays.
 
 ## Rules that must always hold
 1. Every path that was ever published reaches its dataset or that dataset's withdrawal notice, even
@@ -11,7 +15,7 @@ None.
 3. A forwarding link points straight to the current location, so no path goes through two links.
 4. A folder that moved whole leaves one link, until its contents scatter.
 5. A reorganization never destroys a file, whether it's published, withdrawn or someone's draft.
-   An outdated notice is discarded.
+   An outdated notice is discarded, and so is litter whose place is taken.
 6. A plan is carried out whole or not at all. A refused plan and a dry run change nothing.
 7. The audit passes only if every historical path reaches what it should.
 8. A withdrawal is final: its file is never served again, and nothing in its notice changes but the
@@ -23,15 +27,20 @@ None.
 11. No plan is carried out twice.
 12. A notice lists exactly where its data is now, however its successors are later moved, replaced
     or withdrawn.
+13. `publish` never makes a dataset of litter.
+14. A draft is never taken for litter. It blocks the move of its folder, and is never lost.
 
 ## Other rules
 - A path counts as published once it's in the register. A folder's link also exposes files that are
   added to its target later, but those paths aren't promises. They may stop working, or be given to
   another dataset.
 - A retired folder's name may take new files, but it can never become a file.
-- Only regular files are datasets, hidden ones included. Other people's links and special files are
-  left alone, and the audit lists them as unregistered without failing.
-- An empty folder isn't published, and goes away if a link replaces the folder around it.
+- Only regular files are datasets, hidden ones included, apart from litter. Other people's links and
+  special files are left alone, and the audit lists them as unregistered without failing.
+- An empty folder isn't published, and goes away if a link replaces the folder around it. So does
+  one that holds only litter.
+- If litter has replaced a link or a notice, the audit reports the paths that this breaks, and the
+  next change mends them.
 - A path has at most 1,024 bytes, so that any later link fits Linux's limit, and no ASCII control
   character. In a plan it has no slash at either end.
 - Moving a folder to one that exists merges them. A dataset may move back to a path of its own.
@@ -62,12 +71,16 @@ None.
 - A notice is outdated if its dataset has successors, and it has the right text followed only by
   lines of a list that name published files. Any change rewrites it, though `apply` only prints
   `update` for the lists that its plan changes. A notice that's been edited in any other way is
-  someone's file, and is in the way.
+  someone's file, and is in the way, unless it has one of litter's names.
 - Every change also mends links and notices anywhere in the tree. It's refused while a dataset is
-  missing, unless it withdraws that dataset, or while it would displace something unregistered.
+  missing, unless it withdraws that dataset, or while it would displace something unregistered that
+  isn't litter.
 - A file or a link that's saved during a change, at a place that's being swapped out, is kept in
   oldpaths/rescued/, with a warning. At a published path, a link isn't kept, and nor is a file that
-  has another name.
+  has another name. Litter is never kept.
+- A file with one of litter's names is rescued like any other if it may be an edition of a dataset.
+  That's so at the place that the dataset is leaving, and after a crash or in leftovers that were
+  set aside, it can be so at any published path.
 - A moved file keeps its owner, mode and times. A new folder takes the permissions and ACLs of
   the one that most of its datasets came from, not counting the top of the tree, or else of the
   nearest one above it. In a tie, the first by name wins. Anyone can read a notice.
