@@ -3,6 +3,7 @@ import system
 import time
 import ./audit
 import ./contents
+import ./litter
 import ./notices
 import ./places
 import ./plan
@@ -15,7 +16,7 @@ pub fn init(path: Path) {
   say("started a register. Put datasets in {places.public}/, and run oldpaths publish")
 }
 
-// Registers every file in the tree that isn't a dataset yet.
+// Registers every file in the tree that isn't a dataset yet, apart from litter.
 pub fn publish(path: Path) {
   opened = site.open_to_edit(path)
   was = opened.register()
@@ -24,6 +25,7 @@ pub fn publish(path: Path) {
   var now = copy was, clashes = List<Text>()
   for entry in tree.walk(enter: _ => true) {
     if entry.stat.kind != :file or was.dataset_at(entry.name)?.location == entry.name { continue }
+    if litter.has_name(entry.name) { continue }
     fingerprint = contents.fingerprint(tree.open(entry.name))
     now.publish(entry.name, fingerprint, today) catch clash { clashes.push("{clash}") }
   }
