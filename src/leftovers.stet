@@ -3,6 +3,7 @@ import file_details
 import io
 import ./contents
 import ./folders
+import ./litter
 import ./places
 import ./register { Register }
 import ./tree_paths
@@ -60,10 +61,15 @@ fn clear_swapped_out(top: io.Folder, exchange: Str, register: Register) {
 // Removing a folder fails unless it's empty.
 fn is_disposable(folder: io.Folder, entry: io.Entry, register: Register) -> Bool {
   if entry.stat.kind == :folder { return true }
+  if is_litter(entry, register) { return true }
   if not register.knows(entry.name) { return false }
   if entry.stat.kind == :link { return true }
   has_other_name = file_details.metadata_in(folder, entry.name) is some(file) and file.links > 1
   has_other_name or contents.is_notice(folder, entry, register)
+}
+
+fn is_litter(entry: io.Entry, register: Register) -> Bool {
+  entry.stat.kind == :file and litter.has_name(entry.name) and not register.paths.has(entry.name)
 }
 
 // `prefix` and the first number that makes a free path of it.

@@ -13,6 +13,7 @@
 part work_proofs
 
 import ./layout
+import ./litter
 import ./notices { Notice }
 import ./register { Register, is_never_nested }
 import ./tree_paths { folders_above, is_below, is_covered, is_inside, is_within, parent }
@@ -109,11 +110,12 @@ pub fn of(change: Change, survey: Survey) -> Work {
     every path, part in result.parts { belongs_at(part, path, change) }
   }
 
-  // It never displaces a file that isn't at a published path, or a folder with one in it.
+  // It never displaces a file that isn't at a published path, or a folder with one in it, unless
+  // that file is litter.
   claim if succeeds {
     every path, found in survey.tree {
       if found is :file(_) | :special and not change.now.paths.has(path) {
-        not result.displaces(path)
+        not result.displaces(path) or (found is :file(_) and litter.is_named(path))
       }
     }
   }
@@ -393,7 +395,7 @@ fn Planner.is_spare(self, path: Str, found: Found) -> Bool {
     :special => false
     :link(_) => @change.was.knows(path)
     :file(file) => {
-      id = @change.now.paths.get(path)?.dataset else return false
+      id = @change.now.paths.get(path)?.dataset else return litter.has_name(path)
       (@survey.archived.get(id) else @originals[id]?.file) == file
     }
   }
