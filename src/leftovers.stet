@@ -7,11 +7,15 @@ import ./litter
 import ./places
 import ./register { Register }
 import ./tree_paths
+import ./work { Change }
 
-pub fn clear(top: io.Folder, register: Register) {
+// `made` is the change that this run has just made, if any.
+pub fn clear(top: io.Folder, register: Register, made: read Change? = none) {
   top.remove(places.new_folder, durable: false)
   clear_or_set_aside(top, places.staging, folder => top.remove_tree(folder))
-  clear_or_set_aside(top, places.exchange, folder => clear_swapped_out(top, folder, register))
+  clear_or_set_aside(top, places.exchange, folder => {
+    clear_swapped_out(top, folder, register, if folder == places.exchange { made } else { none })
+  })
 }
 
 // A colleague's run may have staged or swapped out a folder that only they can write. That mustn't
@@ -34,7 +38,7 @@ fn clear_or_set_aside(top: io.Folder, place: Str, remove: fn(Str) fails io.Error
 
 // It rescues the files that were someone else's or the only copy. Each round's are kept together,
 // and apart from any that had the same paths before.
-fn clear_swapped_out(top: io.Folder, exchange: Str, register: Register) {
+fn clear_swapped_out(top: io.Folder, exchange: Str, register: Register, made: read Change?) {
   if not top.exists(exchange) { return }
 
   for round in top.list_names(exchange) {
@@ -43,7 +47,7 @@ fn clear_swapped_out(top: io.Folder, exchange: Str, register: Register) {
 
     // In reverse, what's in a folder comes before the folder.
     for entry in reverse swapped_out.walk(enter: _ => true) {
-      if is_disposable(swapped_out, entry, register) {
+      if is_litter(entry, register, made) or is_disposable(swapped_out, entry, register) {
         swapped_out.remove(entry.name, durable: false)
       } else {
         folder = refuge else unused(top, "{places.rescued}/")
@@ -61,15 +65,18 @@ fn clear_swapped_out(top: io.Folder, exchange: Str, register: Register) {
 // Removing a folder fails unless it's empty.
 fn is_disposable(folder: io.Folder, entry: io.Entry, register: Register) -> Bool {
   if entry.stat.kind == :folder { return true }
-  if is_litter(entry, register) { return true }
   if not register.knows(entry.name) { return false }
   if entry.stat.kind == :link { return true }
   has_other_name = file_details.metadata_in(folder, entry.name) is some(file) and file.links > 1
   has_other_name or contents.is_notice(folder, entry, register)
 }
 
-fn is_litter(entry: io.Entry, register: Register) -> Bool {
-  entry.stat.kind == :file and litter.has_name(entry.name) and not register.paths.has(entry.name)
+// Unless it's known which change swapped a file out, any published path may have been its dataset's
+// location then.
+fn is_litter(entry: io.Entry, register: Register, made: read Change?) -> Bool {
+  if entry.stat.kind != :file or not litter.has_name(entry.name) { return false }
+  change = made else return not register.paths.has(entry.name)
+  not change.may_serve(entry.name)
 }
 
 // `prefix` and the first number that makes a free path of it.

@@ -3,8 +3,10 @@ import io
 import sim
 import system
 import server/scenarios { CommandResult, main_host, run_command, write_file }
+import ./contents
 import ./scenes {
-  apply, by_hand, listing, refusal, save_through_links, succeed, try_plan, visit, with_site,
+  apply, by_hand, listing, read_in_site, refusal, save_through_links, succeed, try_plan, visit,
+  with_site,
 }
 
 test "only the three exact names count, at any depth" {
@@ -195,5 +197,132 @@ test "after any fault, litter is still there if the plan wasn't applied, and is 
 
     expect listing() == ["a -> b", "b/x", "desktop.ini"]
       and listing("oldpaths") == ["register.json"]
+  })
+}
+
+// The datasets are a/x, and a/Thumbs.db, which holds "a/y".
+fn with_namesake(scene: fn()) {
+  with_site(["a/x", "a/y"], () => {
+    _ = apply("move a/y a/Thumbs.db")
+    scene()
+  })
+}
+
+test "a dataset with one of the names is still moved, audited, revised and put away"
+    with scenarios {
+  with_namesake(() => {
+    _ = apply("move a b")
+    expect visit("a/Thumbs.db") == "a/y" and visit("b/Thumbs.db") == "a/y"
+
+    write_file("site/public/b/Thumbs.db", "second edition")
+    expect run_command("audit site").stdout.contains("broken b/Thumbs.db: has other contents")
+    expect succeed("revise site b") == "revise b/Thumbs.db\nrevised 1 dataset\n"
+
+    _ = apply("withdraw b/Thumbs.db why")
+    expect read_in_site("oldpaths/withdrawn/b/Thumbs.db") == "second edition"
+    _ = succeed("audit site")
+  })
+}
+
+test "an earlier version's dataset with one of the names takes the place of litter in a merge"
+    with scenarios {
+  with_site([], () => {
+    drop(["a/.DS_Store", "b/.DS_Store"])
+    file = contents.fingerprint_of_bytes("a/.DS_Store")
+    write_file(
+      "site/oldpaths/register.json",
+      `{"datasets":[{"location":"a/.DS_Store","sha256":"FILE"}],`.replace("FILE", file)
+        + `"paths":{"a/.DS_Store":{"dataset":0,"since":"2027-03-01"}}}`,
+    )
+
+    expect apply("move a b") == "link a -> b\napplied: 1 moved, 0 withdrawn\n"
+    expect visit("a/.DS_Store") == "a/.DS_Store" and listing("oldpaths") == ["register.json"]
+  })
+}
+
+test "litter gives way to a dataset or a folder that a plan sends to its place" with scenarios {
+  with_site(["x"], () => {
+    drop(["Thumbs.db"])
+    to = each("Thumbs.db", "Thumbs.db/x")
+    _ = apply("move x {to}")
+    expect visit(to) == "x" and listing("oldpaths") == ["register.json"]
+  })
+}
+
+test "litter in the place of a link or a notice fails the audit until a change mends the path"
+    with scenarios {
+  with_namesake(() => {
+    _ = apply(each("move a/Thumbs.db z", "withdraw a/Thumbs.db why"))
+    (intact, served) = (listing(""), visit("a/Thumbs.db"))
+    by_hand(tree => tree.remove("a/Thumbs.db"))
+    drop(["a/Thumbs.db"])
+    expect run_command("audit site").stdout.contains("broken a/Thumbs.db: ")
+
+    expect not succeed(each("repair site", "publish site")).contains("publish a/")
+    expect listing("") == intact and visit("a/Thumbs.db") == served
+    _ = succeed("audit site")
+  })
+}
+
+fn is_on_disk(text: Str) -> Bool {
+  listing("").any(file => not file.contains(" -> ") and read_in_site(file) == text)
+}
+
+test "an edition of a dataset with one of the names that's saved during a change is never lost"
+    with scenarios {
+  with_namesake(() => {
+    write_file("plan", each("move a b", "withdraw a/Thumbs.db why"))
+    (_, seen) = apply_while_saving("a/Thumbs.db", "precious")
+    if seen is not none { expect is_on_disk("precious") }
+  })
+}
+
+// Kills the plan before each of its file operations in turn.
+fn kill_plan() {
+  operation = each(1..=400)
+  (_, killed) = sim.pause_at_file_operation(
+    operation,
+    1m,
+    () => run_command("apply site plan"),
+    caller => sim.kill(caller),
+  )
+
+  if operation == 400 { expect killed is none }  // So no operation was left out.
+}
+
+test "wherever a dataset's move onto litter is killed, it can be finished" with scenarios {
+  with_site(["x"], () => {
+    drop(["Thumbs.db"])
+    write_file("plan", "move x Thumbs.db")
+    kill_plan()
+    expect visit("x") == "x"
+    expect run_command("apply site plan").exit_code == 0
+    expect listing() == ["Thumbs.db", "x -> Thumbs.db"] and visit("x") == "x"
+  })
+}
+
+test "an edition that's saved at either place of a dataset after a kill isn't taken for litter"
+    with scenarios {
+  with_namesake(() => {
+    write_file("plan", "move a b")
+    path = each("a/Thumbs.db", "b/Thumbs.db")
+    kill_plan()
+    if visit(path) is none { return }  // The dataset hasn't got there.
+
+    save_through_links(path, "precious")
+    expect run_command("repair site").exit_code == 0
+    expect is_on_disk("precious") and visit("a/Thumbs.db") is some("a/y" | "precious")
+  })
+}
+
+test "an edition that an earlier run swapped out of the tree isn't taken for litter"
+    with scenarios {
+  with_namesake(() => {
+    _ = apply("move a b")
+    folder = each("exchange", "exchange.set-aside-1")
+    write_file("site/oldpaths/{folder}/links/a/Thumbs.db", "precious")
+    write_file("site/oldpaths/{folder}/links/a/.DS_Store", "litter")
+    expect run_command("repair site").exit_code == 0
+    expect listing("oldpaths") == ["register.json", "rescued/1/a/Thumbs.db"]
   })
 }

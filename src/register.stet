@@ -199,6 +199,11 @@ pub fn Register.dataset_at(self, path: Str) -> read Dataset? {
 
 pub fn Register.is_withdrawn(self, path: Str) -> Bool { @dataset_at(path)?.notice is not none }
 
+// Whether `path` is where a dataset's own file is now.
+pub fn Register.serves(self, path: Str) -> Bool {
+  @dataset_at(path)?.location == path and not @is_withdrawn(path)
+}
+
 fn Register.location_of(self, path: Str) -> Str {
   require @paths.has(path)
 

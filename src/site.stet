@@ -113,7 +113,7 @@ pub fn Site.commit(self, change: Change) -> Work {
     staging.save_pending(@top, change.now.encode())
     staging.put_in_place(@top, to_do)
     @top.rename(places.pending, places.register)
-    leftovers.clear(@top, change.now)
+    leftovers.clear(@top, change.now, made: change)
   } catch cause {
     fail Interrupted { cause }
   }

@@ -254,6 +254,11 @@ pub fn Change.first_location(self, id: Size) -> Str {
   if id < @was.datasets.size { @was.datasets[id].location } else { @now.datasets[id].location }
 }
 
+// Whether a file that this change swaps out of `path` may be an edition of a dataset.
+pub fn Change.may_serve(self, path: Str) -> Bool {
+  @was.serves(path) or (@is_resumed and @now.serves(path))
+}
+
 pub fn Survey.is_folder(self, path: Str) -> Bool { path.is_empty() or @tree.get(path) == :folder }
 
 fn Survey.file_at(self, path: Str) -> Original? {
@@ -395,7 +400,8 @@ fn Planner.is_spare(self, path: Str, found: Found) -> Bool {
     :special => false
     :link(_) => @change.was.knows(path)
     :file(file) => {
-      id = @change.now.paths.get(path)?.dataset else return litter.has_name(path)
+      if litter.has_name(path) and not @change.was.serves(path) { return true }
+      id = @change.now.paths.get(path)?.dataset else return false
       (@survey.archived.get(id) else @originals[id]?.file) == file
     }
   }
