@@ -4,6 +4,10 @@ import sim
 import system
 import server/scenarios { CommandResult, main_host, run_command, write_file }
 import ./contents
+import ./model {
+  Lines, Step, expect_rules_hold, link_on_way, links_on_disk, pick, site_state, with_history,
+  write_plan,
+}
 import ./scenes {
   apply, by_hand, listing, read_in_site, refusal, save_through_links, succeed, try_plan, visit,
   with_site,
@@ -324,5 +328,62 @@ test "an edition that an earlier run swapped out of the tree isn't taken for lit
     write_file("site/oldpaths/{folder}/links/a/.DS_Store", "litter")
     expect run_command("repair site").exit_code == 0
     expect listing("oldpaths") == ["register.json", "rescued/1/a/Thumbs.db"]
+  })
+}
+
+type History = List<Step> where it.size <= 5
+
+// The start of a path in each of the tree's real folders, including the top.
+fn folder_prefixes() -> List<Text> {
+  main_host().run_function(() => {
+    entries = io.Folder.open_to_read("site/public").walk(enter: _ => true)
+    entries.filter(entry => entry.stat.kind == :folder).map(entry => entry.name + "/") + [""]
+  })
+}
+
+// With a `draft`, one of the folders has that too.
+test "litter in every folder changes nothing that's printed, and only goes where a link takes over" (
+  history: History,
+  lines: Lines,
+  draft: u8?,
+) with scenarios {
+  with_history(history, datasets => {
+    plan = write_plan(datasets, lines, history.size, is_fair: true)
+    write_file("plan", plan.text)
+    prefixes = folder_prefixes()
+    drafts = if draft is some(folder) {
+      List<Text>() + [pick(prefixes, folder) + "thumbs.db"]
+    } else {
+      []
+    }
+
+    drop(drafts.map(path => path[..]))
+    (preview, audited) = (run_command("apply site plan --dry-run"), succeed("audit site"))
+
+    dropped = prefixes.flat_map(at => [at + ".DS_Store", at + "desktop.ini", at + "new/Thumbs.db"])
+    drop(dropped.map(path => path[..]))
+    before = site_state()
+    expect run_command("apply site plan --dry-run") == preview and succeed("audit site") == audited
+    expect site_state() == before
+
+    result = run_command("apply site plan")
+    expect result
+      == CommandResult { ..preview, stdout: preview.stdout.replace("dry run: ", "applied: ") }
+    if result.exit_code != 0 {
+      expect drafts is [path] and result == in_the_way(path) and site_state() == before
+      return
+    }
+
+    links = links_on_disk()
+    left = dropped.filter(path => link_on_way(links, path) is none)
+    by_hand(
+      tree => for path in drafts + left {
+        expect tree.read(path) == path.bytes
+        tree.remove(path)
+      }
+    )
+
+    // So no other litter is in the tree or was rescued.
+    expect_rules_hold(plan.outcome else panic("a fair plan is allowed"))
   })
 }

@@ -1,6 +1,6 @@
 #!/bin/sh
 # Reorganizes a large tree, and kills the program on the way. FOLDERS sets the size, with 100
-# datasets in each.
+# datasets and some litter in each.
 set -eu
 folders=${FOLDERS:-200}
 datasets=$((folders * 100))
@@ -8,6 +8,7 @@ datasets=$((folders * 100))
 for folder in $(seq "$folders"); do
   mkdir -p "site/public/old/$folder"
   for file in $(seq 100); do echo "$folder/$file" > "site/public/old/$folder/$file"; done
+  : > "site/public/old/$folder/.DS_Store"
 done
 "$PROGRAM" init site > /dev/null
 "$PROGRAM" publish site > /dev/null

@@ -45,6 +45,16 @@ rm -r lost
 apply 'move welfare care' 'move farming/"dairy cows.csv" cows.csv'
 same "$("$PROGRAM" audit site)" 'tried 10 paths of 3 datasets, and all of them work'
 
+# Litter isn't published, and only goes with the folder around it. A draft still blocks that.
+touch site/public/desktop.ini site/public/care/.DS_Store site/public/care/health/Thumbs.db
+same "$("$PROGRAM" publish site)" 'published 0 datasets'
+same "$("$PROGRAM" audit site)" 'tried 10 paths of 3 datasets, and all of them work'
+touch site/public/care/draft.csv
+if apply 'move care aid' 2> /dev/null; then echo 'a draft was taken for litter'; exit 1; fi
+rm site/public/care/draft.csv site/public/care/.DS_Store
+apply 'move care aid'
+same "$(find site -name desktop.ini -o -name Thumbs.db)" site/public/desktop.ini
+
 # A link that leads out of the tree fails the audit, and repair mends it.
 echo cows > outside
 ln -sf ../../../outside 'site/public/farming/dairy cows.csv'
