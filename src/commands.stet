@@ -18,6 +18,18 @@ pub fn init(path: Path) {
 
 // Registers every file in the tree that isn't a dataset yet, apart from litter.
 pub fn publish(path: Path) {
+  claim before site.Site.commit(_, change) {
+    last site.Site.register returned saved and change.now.follows_from(saved)
+  }
+
+  // No new dataset has one of litter's names, unless an earlier run's change had it.
+  claim before site.Site.commit(_, change) {
+    change.is_resumed
+      or (last site.Site.register returned saved and every id, dataset in change.now.datasets {
+        id < saved.datasets.size or not litter.is_named(dataset.location)
+      })
+  }
+
   opened = site.open_to_edit(path)
   was = opened.register()
   tree = opened.top.subfolder(places.public)

@@ -74,6 +74,16 @@ fn is_disposable(folder: io.Folder, entry: io.Entry, register: Register) -> Bool
 // Unless it's known which change swapped a file out, any published path may have been its dataset's
 // location then.
 fn is_litter(entry: io.Entry, register: Register, made: read Change?) -> Bool {
+  // A draft is never taken for litter, and nor is the file of a dataset that was just swapped out.
+  claim if result { entry.stat.kind == :file and litter.is_named(entry.name) }
+  claim if result and made is some(known) {
+    every dataset in known.was.datasets {
+      dataset.notice is not none or dataset.location != entry.name
+    }
+  }
+
+  claim if result and made is none { not register.paths.has(entry.name) }
+
   if entry.stat.kind != :file or not litter.has_name(entry.name) { return false }
   change = made else return not register.paths.has(entry.name)
   not change.may_serve(entry.name)

@@ -386,6 +386,15 @@ fn largest(shares: Map<Text, Share>) -> Text {
 
 // Whatever the work would displace, and that would be a loss.
 fn Planner.in_the_way(self, work: Work) -> List<Obstacle> {
+  // Litter is never in the way, though a dataset's own file with such a name may be.
+  claim every obstacle in result {
+    if obstacle is :in_the_way(path)
+        and @survey.tree.get(path) is some(:file(_))
+        and litter.is_named(path) {
+      any dataset in @change.was.datasets { dataset.location == path and dataset.notice is none }
+    }
+  }
+
   displaced = work.displaced()
   @survey.tree.filter_map((path, found) => {
     is_lost = not @is_spare(path, found) and is_within_any(path, displaced)
