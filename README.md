@@ -39,7 +39,7 @@ oldpaths audit site
 | Command | What it does |
 |-|-|
 | `init SITE` | Starts a register. `public/` may already hold a tree. |
-| `publish SITE` | Registers each new file in the tree as a dataset. |
+| `publish SITE` | Registers each new file in the tree as a dataset, apart from litter. |
 | `revise SITE PATH` | Accepts new editions of the datasets at or below PATH, after you've changed them in place. |
 | `apply SITE PLAN` | Carries out a plan once, whole or not at all. Its words are quoted as in a shell. |
 | `audit SITE` | Follows every historical path, and checks its link and the contents that it reaches. |
@@ -54,6 +54,20 @@ rules.
 
 With 200,000 datasets, a plan took from 4 seconds for one file to 31 for all of them, and up to 470
 MB. An audit of their 600,000 paths took 17 seconds, with tiny files. It reads every dataset once.
+
+## Litter
+Opening a folder on a Mac or on Windows can drop a file in it. A regular file that's named exactly
+`.DS_Store`, `Thumbs.db` or `desktop.ini` is litter, at any depth. Capitals count, and a folder or a
+link is never litter.
+
+`publish` and `audit` pass over litter, and it's never in the way of a plan or a repair. A change
+throws it away, without a word, if it replaces the folder around it or has to put something at that
+very path. It isn't taken along or rescued. All other litter stays where it is, and a dry run or a
+refused plan removes none.
+
+A dataset with such a name, from a plan or from an earlier version's `publish`, is still a dataset.
+It moves with its folder and is audited, and to stop serving it you withdraw it. If a file at one of
+its paths may be a new edition, a change rescues that.
 
 ## Splitting, merging and correcting
 Two more lines of a plan give withdrawn datasets successors:
@@ -168,18 +182,23 @@ The proofs cover what the program decides. What it then does on the disk is only
   other. It brings each dataset to its location unless a file is there already. For a withdrawn one,
   it puts the file away and brings the notice, and it leaves every notice with its present list. It
   fills a published path only from its own dataset's place or with its notice, and displaces no file
-  at an unpublished path. That same work is staged, and goes into the tree only once the pending
-  register is saved, and before the register is replaced. Looking at the tree, telling a dataset or
-  a notice from a stranger's file at a published path, the relative text of a link, a new folder's
-  permissions and carrying the work out are only tested.
+  at an unpublished path, apart from litter. That same work is staged, and goes into the tree only
+  once the pending register is saved, and before the register is replaced. Looking at the tree,
+  telling a dataset or a notice from a stranger's file at a published path, the relative text of a
+  link, a new folder's permissions and carrying the work out are only tested.
+- **Litter:** `publish` never adds a dataset with one of the three names, though it finishes an
+  earlier version's interrupted change as it was. The work never finds litter in its way. Only a
+  regular file with such a name is taken for litter, so no draft is, and nor is a file that a change
+  has just swapped out of a dataset's location. That litter is thrown away or stays, and that the
+  audit says nothing of it, are only tested.
 - **The audit** passes only if each path of the register has passed the check of its link, and each
   dataset the check of its contents. That those two checks notice damage is only tested.
 - A dry run, an audit and `where` write no files.
 
 **Checked on every run:** a register that's read obeys its rules, an interrupted change keeps the
 register's paths, notices and earlier successors, and what's swapped out of the tree is only deleted
-if it's an empty folder, or if it was at a published path and is a link, a file with another name or
-a notice, even an outdated one.
+if it's an empty folder or litter, or if it was at a published path and is a link, a file with
+another name or a notice, even an outdated one.
 
 **Only tested,** on a simulated disk, apart from the scripts in test/, which use a real one:
 - On the disk, every old path reaches its dataset or notice through at most one link, and a refused
@@ -190,7 +209,10 @@ a notice, even an outdated one.
   plan is then applied whole or not at all. Two fixed plans get every single fault, and are watched
   at each step. Generated plans get a sample of the faults. `init`, `publish` and `revise` each get
   every single fault in a fixed case.
-- Commands that run at once take turns, and a file that someone saves during a change isn't lost.
+- Commands that run at once take turns, and a file that someone saves during a change isn't lost,
+  unless it's litter.
+- Litter in every folder of a generated tree changes nothing that a plan or the audit prints, and
+  only goes where a link takes over. In fixed cases, it turns up at each step of a change.
 - In generated trees that are damaged at drawn places, the audit names exactly the broken paths. A
   plan or a repair there destroys no file, and either mends every link and notice or changes
   nothing.
