@@ -188,9 +188,9 @@ The proofs cover what the program decides. What it then does on the disk is only
   link, a new folder's permissions and carrying the work out are only tested.
 - **Litter:** `publish` never adds a dataset with one of the three names, though it finishes an
   earlier version's interrupted change as it was. The work never finds litter in its way. Only a
-  regular file with such a name is taken for litter, so no draft is, and nor is a file that a change
-  has just swapped out of a dataset's location. That litter is thrown away or stays, and that the
-  audit says nothing of it, are only tested.
+  regular file with such a name is thrown away as litter, so no draft is. Which litter goes and
+  which stays, rescuing an edition of a dataset with such a name, and what the audit says of litter
+  are only tested.
 - **The audit** passes only if each path of the register has passed the check of its link, and each
   dataset the check of its contents. That those two checks notice damage is only tested.
 - A dry run, an audit and `where` write no files.
