@@ -175,22 +175,31 @@ The proofs cover what the program decides. What it then does on the disk is only
   never lead in a circle, so the list isn't empty if there are any, and it never names a notice that
   has a list of its own. Writing those locations out, in order and once each, and what `update` and
   `where` print are only tested.
-- **The layout** that a change works from has each dataset at its location, and takes every other
-  published path there by one link. Each link's target is a real folder or file, behind no other
-  link. A folder that moved whole has one link, unless it moved into a folder above it.
-- **The work** that a change plans has each of that layout's links that the tree lacks, and no
-  other. It brings each dataset to its location unless a file is there already. For a withdrawn one,
-  it puts the file away and brings the notice, and it leaves every notice with its present list. It
-  fills a published path only from its own dataset's place or with its notice, and displaces no file
-  at an unpublished path, apart from litter. That same work is staged, and goes into the tree only
-  once the pending register is saved, and before the register is replaced. Looking at the tree,
-  telling a dataset or a notice from a stranger's file at a published path, the relative text of a
-  link, a new folder's permissions and carrying the work out are only tested.
+- **The layout,** which is how the tree should look after a change, has each dataset at its
+  location, and takes every other published path there by one link. Each link's target is a real
+  folder or file, behind no other link.
+- **A folder that moved whole** has one link in that layout, if every path that was ever published
+  in it now leads to the same name in one other folder, and that isn't a folder above it. So a
+  folder has several links if a file in it was renamed or moved out earlier, or if it moved into its
+  own subfolder.
+- **The work** is the list of steps that a change draws up before it touches the tree:
+  - It makes each of the layout's links that the tree lacks, and no other.
+  - It brings each dataset to its location, and puts each newly withdrawn file away, unless a file
+    is there already. Every withdrawn dataset is left with its notice and its present list.
+  - A published path is only filled from its own dataset's place, or with its notice.
+  - It displaces no draft or other file, apart from litter, at a path that's still unpublished after
+    the change. That it spares a draft at a plan's destination, a stranger's file at an old path or
+    someone's link is only tested.
+  - Those same steps are prepared outside the tree. They go in only once the change is saved as
+    pending, and before the register is replaced.
+
+  Looking at the tree, telling a dataset or a notice from a stranger's file, the relative text of a
+  link, a new folder's permissions and carrying the steps out are only tested.
 - **Litter:** `publish` never adds a dataset with one of the three names, though it finishes an
-  earlier version's interrupted change as it was. The work never finds litter in its way. Only a
-  regular file with such a name is thrown away as litter, so no draft is. Which litter goes and
-  which stays, rescuing an edition of a dataset with such a name, and what the audit says of litter
-  are only tested.
+  earlier version's interrupted change as it was. Litter in the tree is never named as being in the
+  way of the work. Only a regular file with such a name is thrown away as litter, so no draft is.
+  Which litter goes and which stays, clearing it away, rescuing an edition of a dataset with such a
+  name, and what the audit says of litter are only tested.
 - **The audit** passes only if each path of the register has passed the check of its link, and each
   dataset the check of its contents. That those two checks notice damage is only tested.
 - A dry run, an audit and `where` write no files.
