@@ -91,3 +91,86 @@ Each of these was seen, and may be deliberate.
   withdrawn, then rewriting `a/y` in place also rewrites the file kept in `oldpaths/withdrawn/`.
 - **Two folders' links can form a loop,** as NOTES.md says, so a crawler that follows links sees an
   endless tree. The audit passes.
+
+## 2027-01-07, a second review, at bf94ca8
+Six more bugs. The code is the same as in the review above, so its four still stand.
+
+### What was tried
+All with the built program, on ext4, and where the first review didn't look:
+- About 11,000 runs of `apply`, `publish`, `revise` and `audit`, each with an error, SIGINT or
+  SIGTERM at one system call. No path broke, no file was lost, and a second run always succeeded.
+- About 150 kills of three earlier versions in the middle of a plan. This version finished them all.
+- Sticky, read-only and private folders, and ACLs. A colleague was stood in for as in
+  test/colleagues.py, without changing user.
+- Running from inside the tree, files saved between a crash and its repair, a lost register, a full
+  disk for the output, 64 open files at most, names such as `.git/config` and `a\b`, and long plans.
+
+Power cuts and real second users weren't tried.
+
+### Bugs
+**1. A plan stops halfway if it's run from inside a folder that it moves.** Publish `health/flu.csv`
+and `health/herds.csv`, and save this plan beside the site:
+
+```text
+move health welfare
+withdraw welfare/flu.csv "It named patients."
+```
+
+Then `cd site/public/health`, and run `oldpaths apply ../.. ../../../plan`. It should be carried out
+whole or not at all. It exits with 3, even for root, and prints "Limits: denied a write to …
+because it contains the working folder", "access is denied" and "To finish, run the command again".
+`welfare/flu.csv` is now the notice, but **`health/flu.csv` still serves the withdrawn data**, and
+`audit` and `list` refuse. Running it again fails in the same way, and so does `repair`, until it's
+run from another folder. The move alone is enough, a dry run passes, and absolute paths don't help.
+
+**2. After a crash, `repair` calls the real dataset a stranger's file.** Publish `a/x` and `a/y`,
+and kill `move a/x b/x` once `a/x` is a link, but before pending.json is renamed. Then save another
+file over the link, as a nightly export does with `mv tmp site/public/a/x`.
+
+`repair` should say that `a/x` is in the way, as it does if the plan had finished. It says "b/x is
+in the way, and isn't what was published there", though `b/x` is exactly what was published, and is
+its only copy. If the user believes that and removes `b/x`, the dataset is lost. The next `repair`
+then succeeds, and serves the other file at both paths. Only the audit reports that.
+
+**3. In a sticky folder, a colleague's plan leaves the site blocked.** Share a site as README.md
+says, and `chmod +t site/public/h`, as is common for shared folders. A owns `h`, and `h/a` with mode
+664. B has the rights that README.md asks for, and applies `withdraw h/a names`.
+
+It should work, or fail and leave the site as it was. It exits with 3 once the change is pending.
+`h/a` is still served, B's `repair`, `publish` and other plans all fail, and `audit`, `list` and
+`where` refuse, until someone with more rights repairs it. The message is
+"site/oldpaths/exchange/arrivals/h/a: access is denied", where NOTES.md promises the folder or
+dataset that stops them. With a sticky `public/`, B's `move h g` also stops, with `g` in the tree.
+
+**4. A plan can take minutes if its lines name a folder with a long history.** Publish 50,000 files
+in `daily/`, withdraw that folder, and publish `daily/all.csv`. Then apply a plan with the line
+`refer daily/N.csv to daily` for each of them. It took 280 seconds, with the site locked. It should
+take about 11, as it does with `to daily/all.csv`, which gives the same tree. With 20,000 files, a
+dry run took 32 seconds against 0.4.
+
+**5. A notice can be unreadable to the web server.** Keep the server's user out of the withdrawn
+files with a default ACL on `oldpaths/`, such as `d:u:www-data:---`, and apply `withdraw h/a names`.
+NOTES.md says that anyone can read a notice. This one has that ACL, so the user is denied `h/a`,
+though they can read `h/b` beside it. The audit passes.
+
+**6. Output to a full disk gives exit code 101.** `oldpaths audit site > /dev/full` should exit with
+3, as README.md says, and as `list` and `where` do. It exits with 101. So does `apply`, after it has
+carried out the plan.
+
+### For the owner to decide
+Each of these was seen, and may be deliberate.
+- **A merge can close a public path, or open a private one.** With `closed/` at mode 750 and `open/`
+  at 755, `move closed all` and `move open all` give `all/` the mode of whichever had more datasets,
+  as NOTES.md says. There's no warning, and the audit passes, since it doesn't run as the server.
+- **A withdrawn file can become readable to more people.** One from a folder with mode 700 was kept
+  under `oldpaths/withdrawn/` in folders with 755. Should README.md advise tightening that folder?
+- **`init` accepts a site whose register was lost,** though `oldpaths/withdrawn/` shows its history.
+  `publish` then takes the notices for datasets, the old paths are forgotten, and the audit passes.
+- **One private folder stops every change.** A colleague's `k/drafts` with mode 700 makes
+  `withdraw h/a urgent` exit with 3. So, now and then, does a link that comes and goes elsewhere.
+- **Withdrawing a folder turns its `.htaccess` into a notice,** which a server would read as its
+  settings.
+- **A moved folder with mode 555 gets 755,** though NOTES.md says that it takes the old permissions.
+- **A plan with no steps succeeds,** printing "applied: 0 moved, 0 withdrawn". So does one that
+  begins with a comment and ends its lines with CR alone.
+- **`revise site ""` accepts every changed dataset,** as when a script's variable is unset.
