@@ -1,12 +1,5 @@
 # Notes
 
-## Open questions
-- Should a dataset with one of litter's names stay a dataset? An earlier version may have published
-  it, or a plan may have given it that name. For now it does, since rules 1, 5 and 7 need that: it
-  moves with its folder, and the audit checks it. There's no way to unpublish it.
-- What should happen to litter that's just where a dataset, a link or a notice has to go? It can't
-  both stay there and be out of the way. For now it's thrown away, though its folder stays.
-
 ## Rules that must always hold
 1. Every path that was ever published reaches its dataset or that dataset's withdrawal notice, even
    in the middle of a reorganization, and after a crash or a power cut. So does every path in a
@@ -39,6 +32,9 @@
   special files are left alone, and the audit lists them as unregistered without failing.
 - An empty folder isn't published, and goes away if a link replaces the folder around it. So does
   one that holds only litter.
+- A dataset with one of litter's names stays a dataset, and there's no way to unpublish it.
+- Litter that's just where a dataset, a link or a notice has to go is thrown away, though its folder
+  stays.
 - If litter has replaced a link or a notice, the audit reports the paths that this breaks, and the
   next change mends them.
 - A path has at most 1,024 bytes, so that any later link fits Linux's limit, and no ASCII control
