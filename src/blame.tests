@@ -1,5 +1,10 @@
 // Which file a refusal names, when there's another at one of a dataset's places.
-import server/scenarios { CommandResult, read_file, remove_file, run_command, write_file }
+import io
+import sim
+import server/scenarios {
+  CommandResult, main_host, read_file, remove_file, run_command, write_file,
+}
+import ./tree_paths
 import ./scenes { apply, by_hand, listing, read_in_site, refusal, succeed, visit, with_site }
 
 fn stranger_at(path: Str) -> CommandResult {
@@ -35,11 +40,18 @@ fn with_pending(plan_text: Str, scene: fn()) {
   })
 }
 
+// Where a path that a refusal names is in the site.
+fn in_site(path: Str) -> Text {
+  if path.starts_with("oldpaths/") { path } else { "public/{path}" }
+}
+
 // It takes the place of a link, and doesn't follow it.
 fn save_over(path: Str, text: Str) {
-  by_hand(tree => {
-    tree.save("export", text)
-    tree.rename("export", path)
+  main_host().run_function(() => {
+    top = io.Folder.open_to_edit("site")
+    top.make_folders(tree_paths.parent(in_site(path)))
+    top.save("export", text)
+    top.rename("export", in_site(path))
   })
 }
 
@@ -87,5 +99,85 @@ test "a stray file where a dataset would be put away is named, and stops no othe
 
     expect apply("withdraw k/m.csv x\n") == "archive k/m.csv\napplied: 0 moved, 1 withdrawn\n"
     expect succeed("audit site") == "tried 2 paths of 2 datasets, and all of them work\n"
+  })
+}
+
+fn is_on_disk(text: Str) -> Bool {
+  every_file().any(((file, held)) => not file.contains(" -> ") and held == text)
+}
+
+// Removes each file that's called a stranger's, as a user who believes the refusal would.
+fn believe(result: CommandResult) -> List<Text> {
+  blamed = result.stderr.lines().filter_map(line => {
+    said = try line.strip_prefix("oldpaths: ")
+    Text(try said.strip_suffix(" is in the way, and isn't what was published there"))
+  })
+
+  main_host().run_function(() => {
+    for path in blamed { io.Folder.open_to_edit("site").remove(in_site(path)) }
+  })
+
+  blamed
+}
+
+// A link is expanded, so the dataset that moves is at a/x too for a while. Another is withdrawn.
+const places: List<Text> = ["a/x", "b/x", "c/x", "w", "oldpaths/withdrawn/w"]
+
+test "wherever a plan is killed and a stranger's file turns up, believing a refusal loses no data"
+    with scenarios {
+  set_time_limit(300s)
+  with_site(["a/x", "a/y", "w"], () => {
+    _ = apply("move a b")
+
+    // New editions that haven't been accepted can't be told by their fingerprints.
+    is_edited = each(false, true)
+    data: List<Text> = if is_edited { ["edited x", "edited w"] } else { ["a/x", "w"] }
+    for at, path in ["b/x", "w"] { write_file("site/public/{path}", data[at]) }
+
+    write_file("plan", "move b/x c/x\nwithdraw w why")
+    operation = each(1..=600)
+    (_, killed) = sim.pause_at_file_operation(
+      operation,
+      1m,
+      () => run_command("apply site plan"),
+      caller => sim.kill(caller),
+    )
+
+    if operation == 600 { expect killed is none }  // So no operation was left out.
+    if read_in_site("oldpaths/pending.json") is none { return }
+
+    place = each(places)
+    if place == "a/x" and listing().has("a -> b") { return }  // That would be b/x.
+    save_over(place, "stranger")
+    result = run_command("repair site")
+    kept = data.filter(text => is_on_disk(text))
+    blamed = believe(result)
+    expect kept.all(text => is_on_disk(text))
+    expect blamed.all(path => path == place)
+    if result.exit_code != 0 {
+      expect result.exit_code == 1 and result.stderr.contains(" {place} ")
+    }
+  })
+}
+
+test "a dataset that was moved by hand to another of its places isn't called a stranger's file"
+    with scenarios {
+  with_site(["a/x", "a/y", "w"], () => {
+    _ = apply("move a/x b/x\nwithdraw w why")
+    write_file("plan", each("move b/x c/x", "withdraw b/x why", "move b/x c/x\nwithdraw c/x why"))
+    (data, from, to) = each(
+      ("a/x", "b/x", "a/x"),
+      ("a/x", "b/x", "c/x"),
+      ("a/x", "b/x", "oldpaths/withdrawn/b/x"),
+      ("w", "oldpaths/withdrawn/w", "w"),
+    )
+
+    save_over(to, data)
+    remove_file("site/{in_site(from)}")
+    if each(false, true) { save_over(from, "stranger") }
+
+    result = run_command(each("apply site plan", "repair site", "publish site"))
+    _ = believe(result)
+    expect is_on_disk(data) and not result.stderr.contains("another dataset")
   })
 }
