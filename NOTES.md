@@ -22,6 +22,7 @@
     or withdrawn.
 13. `publish` never makes a dataset of litter.
 14. A draft is never taken for litter. It blocks the move of its folder, and is never lost.
+15. A refusal never calls a dataset's only copy a stranger's file.
 
 ## Other rules
 - A path counts as published once it's in the register. A folder's link also exposes files that are
@@ -71,6 +72,14 @@
 - Every change also mends links and notices anywhere in the tree. It's refused while a dataset is
   missing, unless it withdraws that dataset, or while it would displace something unregistered that
   isn't litter.
+- If a dataset's places have two different files, a refusal goes by their contents. Those places are
+  its published paths, and the one in oldpaths/withdrawn/ that the change would put it away at.
+  - If the file that's where the dataset was has the published contents, the other is in the way.
+  - In an interrupted change, if only the one where it's going has them, the first is in the way.
+  - With no change pending, a second file that doesn't have them is in the way.
+  - Otherwise both are named, and neither is blamed.
+- A file at a withdrawn dataset's path that has its contents is in the way, but is said to be
+  perhaps its only copy. A file at any other path isn't compared with the dataset.
 - A file or a link that's saved during a change, at a place that's being swapped out, is kept in
   oldpaths/rescued/, with a warning. At a published path, a link isn't kept, and nor is a file that
   has another name. Litter is never kept.

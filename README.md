@@ -200,6 +200,9 @@ The proofs cover what the program decides. What it then does on the disk is only
   way of the work. Only a regular file with such a name is thrown away as litter, so no draft is.
   Which litter goes and which stays, clearing it away, rescuing an edition of a dataset with such a
   name, and what the audit says of litter are only tested.
+- **Choosing which of a dataset's files to blame** never picks one that may have the published
+  contents, the one where the dataset was, or in an interrupted change any rival of it, unless
+  another file is known to have those contents. Finding and reading the files is only tested.
 - **The audit** passes only if each path of the register has passed the check of its link, and each
   dataset the check of its contents. That those two checks notice damage is only tested.
 - A dry run, an audit and `where` write no files.
@@ -225,6 +228,8 @@ another name or a notice, even an outdated one.
 - In generated trees that are damaged at drawn places, the audit names exactly the broken paths. A
   plan or a repair there destroys no file, and either mends every link and notice or changes
   nothing.
+- Removing the files that a refusal blames loses no dataset, wherever a fixed plan is killed and
+  whichever of its datasets' places a stranger's file is then saved at.
 - A colleague can carry on after another's run is killed at any change to the disk, in a few fixed
   cases, and a dataset that they may not link is named. test/colleagues.py needs root and strace,
   and is skipped without them. It stands in for each colleague by dropping root's privileges and

@@ -121,7 +121,7 @@ fn believe(result: CommandResult) -> List<Text> {
 }
 
 // A link is expanded, so the dataset that moves is at a/x too for a while. Another is withdrawn.
-const places: List<Text> = ["a/x", "b/x", "c/x", "w", "oldpaths/withdrawn/w"]
+const dataset_places: List<Text> = ["a/x", "b/x", "c/x", "w", "oldpaths/withdrawn/w"]
 
 test "wherever a plan is killed and a stranger's file turns up, believing a refusal loses no data"
     with scenarios {
@@ -146,7 +146,7 @@ test "wherever a plan is killed and a stranger's file turns up, believing a refu
     if operation == 600 { expect killed is none }  // So no operation was left out.
     if read_in_site("oldpaths/pending.json") is none { return }
 
-    place = each(places)
+    place = each(dataset_places)
     if place == "a/x" and listing().has("a -> b") { return }  // That would be b/x.
     save_over(place, "stranger")
     result = run_command("repair site")

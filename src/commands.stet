@@ -7,6 +7,7 @@ import ./litter
 import ./notices
 import ./places
 import ./plan
+import ./register { Register }
 import ./site { Refused, refused }
 import ./tree_paths
 import ./work { Change, Work }
@@ -39,6 +40,7 @@ pub fn publish(path: Path) {
     if entry.stat.kind != :file or was.dataset_at(entry.name)?.location == entry.name { continue }
     if litter.has_name(entry.name) { continue }
     fingerprint = contents.fingerprint(tree.open(entry.name))
+    if has_strayed(tree, was, entry.name, fingerprint) { continue }  // The commit refuses that.
     now.publish(entry.name, fingerprint, today) catch clash { clashes.push("{clash}") }
   }
 
@@ -52,6 +54,13 @@ pub fn publish(path: Path) {
   for location in added { say("publish {location}") }
   show(done)
   say("published {added.size.with_noun("dataset", "datasets")}")
+}
+
+// Whether the file at `path` is the dataset that was once there, which is gone from its location.
+fn has_strayed(tree: io.Folder, register: Register, path: Str, fingerprint: Str) -> Bool {
+  register.dataset_at(path) is some(dataset)
+    and dataset.sha256 == fingerprint
+    and contents.compare(tree, dataset.location, fingerprint) != :published
 }
 
 // Accepts the present contents of the datasets at or below `within`, which the audit then expects.

@@ -13,6 +13,16 @@ pub fn fingerprint(file: io.File) -> Text {
 
 pub fn fingerprint_of_bytes(bytes: [u8]) -> Text { codec.hex(sha256.sha256(bytes)) }
 
+// What a file holds, beside what was published.
+pub type Match = published | other | unreadable
+
+pub fn compare(folder: io.Folder, path: Str, published: Str) -> Match {
+  stat = folder.stat(path) catch io.Error { reason: :link | :not_folder, .. } { none }
+  if stat?.kind != :file { return :other }
+  file = folder.open(path) catch io.Error { reason: :denied, .. } { return :unreadable }
+  if fingerprint(file) == published { :published } else { :other }
+}
+
 pub fn holds(tree: io.Folder, file: io.Entry, text: Str) -> Bool {
   file.stat.size == text.size and tree.read(file.name) == text.bytes
 }

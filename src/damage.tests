@@ -150,8 +150,8 @@ test "a change to a damaged tree destroys no file, and mends every path or chang
     if result.exit_code != 0 {
       expect result.exit_code == 1 and site_state() == before
       expect unmendable(datasets) != intact
-      expect result.stderr.lines()
-        .all(line => line.contains("is in the way") or line.contains("is missing"))
+      complaints = ["is in the way", "is missing", "can't tell whether"]
+      expect result.stderr.lines().all(line => complaints.any(words => line.contains(words)))
       return
     }
 

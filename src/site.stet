@@ -1,5 +1,6 @@
 // A site is a folder that holds the published tree and, beside it, what mustn't be served.
 import io
+import ./blame
 import ./leftovers
 import ./places
 import ./register { Register }
@@ -75,11 +76,11 @@ fn Site.read_register(self, file: Str) -> Register? {
 }
 
 // What a change would do to the tree.
-pub fn Site.preview(self, change: Change) -> Work { work_for(change, survey.of(@top, change)) }
+pub fn Site.preview(self, change: Change) -> Work { @work_for(change, survey.of(@top, change)) }
 
-fn work_for(change: Change, found: Survey) -> Work {
+fn Site.work_for(self, change: Change, found: Survey) -> Work {
   work.of(change, found) catch work.Blocked(blocked) {
-    fail Refused { reasons: blocked.obstacles.map(obstacle => "{obstacle}") }
+    fail Refused { reasons: blame.reasons(@top, change, found, blocked.obstacles) }
   }
 }
 
@@ -107,7 +108,7 @@ pub fn Site.commit(self, change: Change) -> Work {
   }
 
   found = survey.of(@top, change)
-  to_do = work_for(change, found)
+  to_do = @work_for(change, found)
   staging.prepare(@top, to_do, found)
   {
     staging.save_pending(@top, change.now.encode())
