@@ -44,8 +44,8 @@ def hand_over(owner, heir):
             os.lchown(path, heir, -1)
 
 
-def run(user, command, umask=0o022):
-    options = dict(umask=umask, capture_output=True, text=True)
+def run(user, command, umask=0o022, folder=None):
+    options = dict(umask=umask, cwd=folder, capture_output=True, text=True)
     if REAL_USERS:
         return subprocess.run(command, user=user, group=user, extra_groups=[GROUP], **options)
 
@@ -228,6 +228,26 @@ def test_an_earlier_versions_leftovers_are_set_aside_and_no_file_is_lost():
     assert "oldpaths/rescued/1/h/new/draft" in succeed(A, "repair", "site").stderr
     assert Path("site/oldpaths/rescued/1/h/new/draft").read_text() == "precious"
     assert records() == ["register.json", "rescued"]
+
+
+def test_leftovers_are_not_set_aside_from_inside_them():
+    start_with_upload()
+    give("site/oldpaths/exchange/links/h/new", A, 0o2755)
+    top = os.getcwd()
+    command = [f"{top}/oldpaths", "repair", f"{top}/site"]
+    refused = run(B, command, folder="site/oldpaths/exchange/links/h")
+    assert refused.returncode == 1 and refused.stderr.endswith("Run it from another folder\n")
+    assert "set aside" in succeed(B, "repair", "site").stderr
+
+
+def test_a_working_folder_that_may_not_be_entered_stops_nothing():
+    start("h/1")
+    os.mkdir("private")
+    give("private", OFFICE, 0o700)
+    plan("move h g")
+    top = os.getcwd()
+    result = run(B, [f"{top}/oldpaths", "apply", f"{top}/site", f"{top}/plan"], folder="private")
+    assert (result.returncode, result.stderr) == (0, ""), result.stderr
 
 
 def test_a_dataset_that_can_not_be_linked_is_named():
