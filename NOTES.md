@@ -23,6 +23,7 @@
 13. `publish` never makes a dataset of litter.
 14. A draft is never taken for litter. It blocks the move of its folder, and is never lost.
 15. A refusal never calls a dataset's only copy a stranger's file.
+16. The folder that a command is run from never leaves a plan half done.
 
 ## Other rules
 - A path counts as published once it's in the register. A folder's link also exposes files that are
@@ -92,6 +93,9 @@
 - A folder that the program makes below oldpaths/ for its own use takes the group, permissions and
   ACLs of the one that it's made in, whatever the umask. Existing withdrawn and rescued folders stay
   as they are. A user who isn't in that group may not be able to do this, and then gets their umask.
+- Any change, even a mend or one that's being finished, is refused if it's run from inside a folder
+  that a link or a file would replace, or from inside leftovers that have to be set aside. A folder
+  that's been removed counts as inside the one that held it. Other obstacles are reported first.
 - Commands wait for each other. One that writes first finishes any interrupted change, and until
   then `audit`, `list`, `where` and a dry run refuse.
 - Finishing a change takes the rights to make it. Someone without them is told which folder or

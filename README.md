@@ -52,6 +52,9 @@ couldn't be read or written. After a crash, run the same command again. A plan t
 isn't carried out again, so to repeat one on purpose, change a comment in it. NOTES.md has the finer
 rules.
 
+You can run it from inside the tree, unless the change replaces that folder, as a move of the whole
+folder does. That's refused, also in a dry run, so run it from another.
+
 With 200,000 datasets, a plan took from 4 seconds for one file to 31 for all of them, and up to 470
 MB. An audit of their 600,000 paths took 17 seconds, with tiny files. It reads every dataset once.
 
@@ -190,6 +193,7 @@ The proofs cover what the program decides. What it then does on the disk is only
   - It displaces no draft or other file, apart from litter, at a path that's still unpublished after
     the change. That it spares a draft at a plan's destination, a stranger's file at an old path or
     someone's link is only tested.
+  - It doesn't displace the folder that the command is run from. Finding that folder is only tested.
   - Those same steps are prepared outside the tree. They go in only once the change is saved as
     pending, and before the register is replaced.
 
@@ -230,6 +234,8 @@ another name or a notice, even an outdated one.
   nothing.
 - Removing the files that a refusal blames loses no dataset, wherever a fixed plan is killed and
   whichever of its datasets' places a stranger's file is then saved at.
+- From each folder of a fixed site, a plan, a mend or an interrupted change does just what it does
+  from outside, or is refused and changes nothing.
 - A colleague can carry on after another's run is killed at any change to the disk, in a few fixed
   cases, and a dataset that they may not link is named. test/colleagues.py needs root and strace,
   and is skipped without them. It stands in for each colleague by dropping root's privileges and

@@ -1,5 +1,8 @@
 stet 55 sha384:26ddffcae810c9e652173bd82c143449b901fbec22662ef3d37be99e9c436ea6b13803723d2f2c6d0cbd96cded67af8a
 
 // All that this program may access. If its code needs more, stet check says what to add.
+// It reads nothing in . and .., and only looks at which folders they are. Check warns that it can't
+// trace the ones further up, which src/working_folder.stet expects to be denied outside the site.
 limits src/main.stet
   may edit args
+  may read ., ..

@@ -8,6 +8,7 @@ import ./places
 import ./register { Register }
 import ./tree_paths
 import ./work { Change }
+import ./working_folder { Underfoot }
 
 // `made` is the change that this run has just made, if any.
 pub fn clear(top: io.Folder, register: Register, made: read Change? = none) {
@@ -30,10 +31,20 @@ fn clear_or_set_aside(top: io.Folder, place: Str, remove: fn(Str) fails io.Error
   }
 
   remove(place) catch io.Error { reason: :denied, .. } {
+    if is_underfoot(top, place) { fail Underfoot { folder: place } }
     kept = unused(top, aside)
     top.rename_new(place, kept)
     Log.line("oldpaths: you may not clear away all that a run left, so it's set aside as {kept}")
   }
+}
+
+fn is_underfoot(top: io.Folder, place: Str) -> Bool {
+  inside = top.walk(place, enter: _ => true, on_failure: (_, e) => {
+    if e.reason is not :denied { fail e }
+  })
+
+  own = top.list(places.records).filter(entry => "{places.records}/{entry.name}" == place)
+  working_folder.among(own + inside) is not none
 }
 
 // It rescues the files that were someone else's or the only copy. Each round's are kept together,

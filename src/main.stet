@@ -5,6 +5,7 @@ import io
 import system
 import ./commands
 import ./site
+import ./working_folder
 
 // Nothing is written except by starting a site, by recovering one as it's opened, or by a commit.
 claim never uses files except [
@@ -69,6 +70,7 @@ fn main() -> u8 {
   run(command) catch e {
     return match e {
       site.Refused(refused) => report(1, refused.reasons)
+      working_folder.Underfoot(underfoot) => report(1, ["{underfoot}"])
       site.Interrupted(stop) =>
         report(3, [stop.cause.unquoted(), "old paths still work. To finish, run the command again"])
       io.Error(error) => report(3, [error.unquoted()])

@@ -115,7 +115,7 @@ pub fn Site.commit(self, change: Change) -> Work {
     staging.put_in_place(@top, to_do)
     @top.rename(places.pending, places.register)
     leftovers.clear(@top, change.now, made: change)
-  } catch cause {
+  } catch io.Error(cause) {
     fail Interrupted { cause }
   }
 
@@ -139,11 +139,19 @@ fn Site.recover(self) {
     fail refused("{@top.name_of(places.pending)} doesn't follow from the register")
   }
 
+  if pending is some(now) { @check_working_folder(Change { was, now, is_resumed: true }) }
   leftovers.clear(@top, pending else was)
   if pending is some(now) {
     Log.line("oldpaths: finishing a change that was interrupted")
     _ = @commit(Change { was, now, is_resumed: true })
   }
+}
+
+// Any other obstacle can wait until the leftovers are cleared, since that may rescue a lost file.
+fn Site.check_working_folder(self, change: Change) {
+  found = survey.of(@top, change)
+  if found.working_folder is none { return }
+  _ = work.of(change, found) catch work.Blocked(_) { return }
 }
 
 // A colleague's draft may be private, and so may a file that their run had only just made. Syncing

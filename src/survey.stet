@@ -7,12 +7,14 @@ import ./notices { Notice }
 import ./places
 import ./register { Register }
 import ./work { Change, FileId, Found, Survey }
+import ./working_folder
 
 pub fn of(top: io.Folder, change: Change) -> Survey {
   tree = top.subfolder(places.public)
   wanted = notices.of(change.now)
-  var survey = Survey { tree: Map() }
-  for entry in tree.walk(enter: _ => true) {
+  entries = tree.walk(enter: _ => true)
+  var survey = Survey { tree: Map(), working_folder: working_folder.among(entries) }
+  for entry in entries {
     survey.tree[entry.name] = identify(tree, entry, change.now, wanted)
   }
 

@@ -17,6 +17,7 @@ import ./litter
 import ./notices { Notice }
 import ./register { Register, is_never_nested }
 import ./tree_paths { folders_above, is_below, is_covered, is_inside, is_within, parent }
+import ./working_folder { Underfoot }
 
 pub data FileId { device: Int, inode: Int }
 
@@ -25,7 +26,11 @@ pub data FileId { device: Int, inode: Int }
 pub type Found = folder | file(FileId) | notice | outdated_notice | link(text: Text) | special
 
 // What's on the disk. `archived` has the datasets that this change withdraws and has put away.
-pub data Survey { tree: Map<Text, Found>, archived: Map<Size, FileId> = Map() }
+pub data Survey {
+  tree: Map<Text, Found>,
+  archived: Map<Size, FileId> = Map(),
+  working_folder: Text? = none,  // where this run is, if that's below the top of the tree
+}
 
 // `is_resumed` means that an earlier run began this change, and may have done any part of it.
 pub data Change { was: Register, now: Register, is_resumed: Bool = false }
@@ -120,6 +125,9 @@ pub fn of(change: Change, survey: Survey) -> Work {
     }
   }
 
+  // It never displaces the folder that it's run from, which couldn't be carried out.
+  claim if succeeds and survey.working_folder is some(folder) { not result.displaces(folder) }
+
   originals = List.filled_by(change.now.datasets.size, id => find_original(change, survey, id))
   first_notices = notices.before_moves(change.now, change.was)
   planner = Planner { change, survey, originals, first_notices }
@@ -172,6 +180,10 @@ pub fn of(change: Change, survey: Survey) -> Work {
   work.rewrites = planner.rewrites(work.parts)
   obstacles = planner.in_the_way(work)
   if not obstacles.is_empty() { fail Blocked { obstacles } }
+  if survey.working_folder is some(folder) and is_within_any(folder, work.displaced()) {
+    fail Underfoot { folder }
+  }
+
   work
 }
 

@@ -50,6 +50,12 @@ test "what isn't the program's own blocks the work, if it would be displaced" {
   expect obstacles("move a/x b", [("a/draft", stranger)]).is_empty()
 }
 
+test "the folder that it's run from only stops work that would displace it" {
+  survey = Survey { ..survey_with([("a/s", :folder)]), working_folder: each("a", "a/s") }
+  expect of(change_by("move a b"), survey) fails Underfoot { .. }
+  expect of(change_by("move a/x b"), survey).arrivals == ["b"]
+}
+
 test "a missing dataset can only be withdrawn" {
   expect obstacles("move a/x b", [("a/x", :link("../b")), ("b", file(9))]) == [:missing("a/x")]
   expect obstacles("withdraw a/x lost", [("a/x", :link("../b"))]).is_empty()

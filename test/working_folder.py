@@ -122,6 +122,14 @@ def test_mending_a_link_is_whole_or_refused_from_any_folder():
         assert check_from_every_folder(*command) == [SITE / "public/a"]
 
 
+def test_a_removed_folder_outside_the_site_stops_nothing():
+    start_with_plan()
+    script = 'mkdir gone && cd gone && rmdir ../gone && exec "$@"'
+    command = ["sh", "-c", script, "sh", PROGRAM, "apply", SITE, PLAN]
+    result = subprocess.run(command, capture_output=True, text=True)
+    assert (result.returncode, result.stderr) == (0, ""), result
+
+
 def test_an_interrupted_change_is_finished_or_refused_from_any_folder():
     if not shutil.which("strace"):
         Path(os.environ["SKIP_FILE"]).write_text("strace is needed, to kill a run at a chosen point")
