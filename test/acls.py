@@ -105,3 +105,30 @@ for number, (umask, mode, acls, later_acls) in enumerate(choices):
             assert got == wanted, f"with umask {umask:03o}, {folder} has {got}, not {wanted}"
         for folder in kept:
             set_permissions(folder, 0o750, groups[1], later_acls)
+
+
+def acl_against(user):
+    """An ACL that shuts `user` out, and nobody else."""
+    entries = [(0x01, 7, -1), (0x02, 0, user), (0x04, 5, -1), (0x10, 5, -1), (0x20, 5, -1)]
+    return struct.pack("<I", 2) + b"".join(struct.pack("<HHi", *entry) for entry in entries)
+
+
+def apply(site, text):
+    with open("plan", "w") as plan:
+        plan.write(text)
+    oldpaths("apply", site, "plan")
+
+
+def is_open_to_all(file):
+    mode, _, _, acls = permissions(file)
+    return mode & 0o777 == 0o644 and not acls
+
+
+# The web server is shut out of oldpaths/. It can read a notice, but still not the withdrawn file.
+os.umask(0o022)
+start("closed")
+for name in [ACCESS, DEFAULT]:
+    os.setxattr("closed/oldpaths", name, acl_against(33))
+apply("closed", "withdraw a/s/x names\n")
+assert is_open_to_all("closed/public/a/s/x"), "the notice has the ACL of oldpaths/"
+assert os.getxattr("closed/oldpaths/withdrawn/a/s", ACCESS) == acl_against(33)
