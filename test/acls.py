@@ -132,3 +132,30 @@ for name in [ACCESS, DEFAULT]:
 apply("closed", "withdraw a/s/x names\n")
 assert is_open_to_all("closed/public/a/s/x"), "the notice has the ACL of oldpaths/"
 assert os.getxattr("closed/oldpaths/withdrawn/a/s", ACCESS) == acl_against(33)
+
+
+# However a notice comes to be written, and whichever folders shut the web server out, anyone can
+# read it. No dataset's own file gains or loses an ACL, in the tree or once it's put away.
+places = list(itertools.product(["oldpaths", "public/a"], [ACCESS, DEFAULT]))
+choices = itertools.product([0o000, 0o077], *[[False, True]] * len(places))
+for number, (umask, *chosen) in enumerate(choices):
+    site = f"notices-{number}"
+    start(site)
+    for name in ["old", "new"]:
+        open(f"{site}/public/a/{name}", "w").close()
+        os.setxattr(f"{site}/public/a/{name}", ACCESS, acl_against(34))
+    oldpaths("publish", site)
+    given = list(itertools.compress(places, chosen))
+    for folder, name in given:
+        os.setxattr(f"{site}/{folder}", name, acl_against(33))
+
+    before = permissions(f"{site}/public/a/old")
+    os.umask(umask)
+    for text in ["replace a/old why with a/new", "move a/new new", "move a b", "# Restore it."]:
+        if text.startswith("#"):
+            os.remove(f"{site}/public/b/old")
+        apply(site, text)
+        assert is_open_to_all(f"{site}/public/a/old"), f"with {given}, after {text}"
+        for file in ["oldpaths/withdrawn/a/old", "public/a/new"]:
+            assert permissions(f"{site}/{file}") == before, f"with {given}, {file} has changed"
+    os.umask(0o022)
