@@ -89,7 +89,9 @@
   set aside, it can be so at any published path.
 - A moved file keeps its owner, mode and times. A new folder takes the permissions and ACLs of
   the one that most of its datasets came from, not counting the top of the tree, or else of the
-  nearest one above it. In a tie, the first by name wins. Anyone can read a notice.
+  nearest one above it. In a tie, the first by name wins.
+- Anyone can read a notice: it's written with mode 644 and no ACL, whatever ACLs its folder or
+  oldpaths/ has. One that's already there is left as it is, until it's moved or rewritten.
 - A folder that the program makes below oldpaths/ for its own use takes the group, permissions and
   ACLs of the one that it's made in, whatever the umask. Existing withdrawn and rescued folders stay
   as they are. A user who isn't in that group may not be able to do this, and then gets their umask.

@@ -152,6 +152,9 @@ with `umask 002`, or run `setfacl -R -d -m g::rwX site/public` once. A dry run d
 permissions, so a plan that passes one can still fail with exit code 3, which leaves the tree as it
 was. You must also be able to write the folder of each notice whose list your plan changes.
 
+You can shut the web server out of `oldpaths/` with ACLs, and it can still read the notices. If one
+that an earlier version wrote is closed to it, which the audit doesn't see, run `setfacl -b` on it.
+
 To mend an existing site, run the same three commands as root, and then `oldpaths repair site`. The
 program never changes the permissions of existing folders in `oldpaths/withdrawn/` and
 `oldpaths/rescued/`, but those commands do, so tighten again any that you had tightened. Only those

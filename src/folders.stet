@@ -1,11 +1,10 @@
 // Folders' permissions. Nobody's access to a new one depends on this user's umask.
 import file_details
 import io
-import unix { FileControl, FileInfo }
+import unix { FileControl }
+import ./acls
 import ./places
 import ./tree_paths { parent }
-
-const default_acl = "system.posix_acl_default"
 
 // Makes a folder for the program's own use, and any that are missing above it. Each is like the one
 // that it's in, and one that exists is left as it is. A crash may leave one with this user's umask,
@@ -48,29 +47,11 @@ fn passes_on_group(folder: io.Folder) -> Bool {
 // Returns false if the model's group matters, and this user can't give a folder to it.
 pub fn copy_permissions(model: io.Folder, folder: io.Folder) -> Bool {
   if not file_details.copy_permissions(model, folder) { return false }
-  copy_default_acl(model, folder)
+  acls.copy_default(model, folder)
 
   // This brings the set-group-ID bit too. A folder that its owner can't write can't be swapped in.
   file_details.set_metadata(folder, mode: file_details.metadata_of(model).mode | 0o700)
   true
-}
-
-// This is the ACL that a folder gives to new files, which std's `copy_permissions` leaves out. The
-// new folder may have inherited another, and setting an empty one removes that.
-fn copy_default_acl(from: io.Folder, to: io.Folder) {
-  wanted = default_acl_of(from)
-  if default_acl_of(to) == wanted { return }
-  if FileControl.set_attribute(to.handle, default_acl, wanted) is :failed(reason) {
-    fail to.error("", reason)
-  }
-}
-
-fn default_acl_of(folder: io.Folder) -> List<u8> {
-  match FileInfo.get_attribute(folder.handle, default_acl) {
-    :ok(acl) => acl
-    :failed(:missing | :unsupported) => []
-    :failed(reason) => fail folder.error("", reason)
-  }
 }
 
 // Where the system can't be asked, a lack of permission shows when the change is made.

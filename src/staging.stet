@@ -2,6 +2,7 @@
 // does no harm. Each piece then goes in by one atomic rename or swap.
 import file_details
 import io
+import ./acls
 import ./folders
 import ./places
 import ./tree_paths { parent }
@@ -108,9 +109,11 @@ fn stage_folder(top: io.Folder, like: Str, staged: Str) {
   if not folders.copy_permissions(model, top.subfolder(staged)) { fail model.error("", :denied) }
 }
 
+// Anyone can read it, whatever this user's umask is, and whoever is shut out of oldpaths/.
 fn stage_notice(folder: io.Folder, text: Str, staged: Str) {
   file = folder.create_new(staged, replacing: none)
   file.add(text)
+  acls.remove(file)
   file_details.set_metadata(file, mode: 0o644)
 }
 
