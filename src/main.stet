@@ -3,6 +3,7 @@
 import cli
 import io
 import system
+import unix
 import ./commands
 import ./site
 import ./working_folder
@@ -48,6 +49,12 @@ Applying is cli.Cli { dry_run as "-n --dry-run" }
 Listing is cli.Cli { within as "PATH" }
 
 fn run(command: Command) {
+  // A command may hold the site's lock, so it never waits for a reader. Only waiting for the lock is
+  // logged at once.
+  claim never uses Console
+  claim never uses unix.Stderr
+  claim never uses Log except [io.Folder.lock]
+
   match command {
     :init(folder) => commands.init(folder.path())
     :publish(folder) => commands.publish(folder.path())
