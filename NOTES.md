@@ -24,6 +24,7 @@
 14. A draft is never taken for litter. It blocks the move of its folder, and is never lost.
 15. A refusal never calls a dataset's only copy a stranger's file.
 16. The folder that a command is run from never leaves a plan half done.
+17. Commands take turns, and none waits on another's reader.
 
 ## Other rules
 - A path counts as published once it's in the register. A folder's link also exposes files that are
@@ -100,6 +101,8 @@
   that's been removed counts as inside the one that held it. Other obstacles are reported first.
 - Commands wait for each other. One that writes first finishes any interrupted change, and until
   then `audit`, `list`, `where` and a dry run refuse.
+- A command prints nothing until it has unlocked the site, except that it's waiting for the lock. So
+  one that's killed prints nothing, not even a warning about a file that it has rescued.
 - Finishing a change takes the rights to make it. Someone without them is told which folder or
   dataset stops them, and the site takes no other change until it's finished.
 - Leftovers that a user may not clear away are renamed to oldpaths/staging.set-aside-N or

@@ -52,6 +52,8 @@ couldn't be read or written. After a crash, run the same command again. A plan t
 isn't carried out again, so to repeat one on purpose, change a comment in it. NOTES.md has the finer
 rules.
 
+A command prints once it has unlocked the site, so you can pipe it into a loop that runs others.
+
 You can run it from inside the tree, unless the change replaces that folder, as a move of the whole
 folder does. That's refused, also in a dry run, so run it from another.
 
@@ -213,6 +215,8 @@ The proofs cover what the program decides. What it then does on the disk is only
 - **The audit** passes only if each path of the register has passed the check of its link, and each
   dataset the check of its contents. That those two checks notice damage is only tested.
 - A dry run, an audit and `where` write no files.
+- No command prints while it has the site locked. That leaves out the runtime's own messages, such
+  as the one about waiting for the lock. That all its output comes afterward is only tested.
 
 **Checked on every run:** a register that's read obeys its rules, an interrupted change keeps the
 register's paths, notices and earlier successors, and what's swapped out of the tree is only deleted

@@ -5,6 +5,7 @@ import ./audit
 import ./contents
 import ./litter
 import ./notices
+import ./output { Output }
 import ./places
 import ./plan
 import ./register { Register }
@@ -14,7 +15,7 @@ import ./work { Change, Work }
 
 pub fn init(path: Path) {
   site.create(path)
-  say("started a register. Put datasets in {places.public}/, and run oldpaths publish")
+  Output.say("started a register. Put datasets in {places.public}/, and run oldpaths publish")
 }
 
 // Registers every file in the tree that isn't a dataset yet, apart from litter.
@@ -51,9 +52,9 @@ pub fn publish(path: Path) {
   tree.sync_all(added + tree_paths.holding_folders(added))
 
   done = opened.commit(Change { was, now })
-  for location in added { say("publish {location}") }
+  for location in added { Output.say("publish {location}") }
   show(done)
-  say("published {added.size.with_noun("dataset", "datasets")}")
+  Output.say("published {added.size.with_noun("dataset", "datasets")}")
 }
 
 // Whether the file at `path` is the dataset that was once there, which is gone from its location.
@@ -81,9 +82,9 @@ pub fn revise(path: Path, within: Str) {
 
   tree.sync_all(revised + tree_paths.holding_folders(revised))
   done = opened.commit(Change { was, now })
-  for location in revised { say("revise {location}") }
+  for location in revised { Output.say("revise {location}") }
   show(done)
-  say("revised {revised.size.with_noun("dataset", "datasets")}")
+  Output.say("revised {revised.size.with_noun("dataset", "datasets")}")
 }
 
 pub fn apply(path: Path, plan_file: Path, is_dry_run: Bool) {
@@ -121,7 +122,7 @@ pub fn apply(path: Path, plan_file: Path, is_dry_run: Bool) {
 
   // After a crash, it's safe to run the same command again without knowing how far it got.
   plan_sha256 = contents.fingerprint_of_bytes(plan_text)
-  if was.last_plan == plan_sha256 { return say("this plan is already applied") }
+  if was.last_plan == plan_sha256 { return Output.say("this plan is already applied") }
   if was.plans.has(plan_sha256) {
     fail refused(
       "this plan was already applied. To apply it again, change a comment, which makes it a new plan"
@@ -136,26 +137,26 @@ pub fn apply(path: Path, plan_file: Path, is_dry_run: Bool) {
 
   change = Change { was, now }
   show(if is_dry_run { opened.preview(change) } else { opened.commit(change) })
-  for location in notices.updated(change.was, change.now) { say("update {location}") }
+  for location in notices.updated(change.was, change.now) { Output.say("update {location}") }
   ids = List.filled_by(change.now.datasets.size, id => id)
   moved = ids.count(id => change.first_location(id) != change.now.datasets[id].location)
   counts = "{moved} moved, {ids.count(id => change.withdraws(id))} withdrawn"
-  say(if is_dry_run { "dry run: {counts}" } else { "applied: {counts}" })
+  Output.say(if is_dry_run { "dry run: {counts}" } else { "applied: {counts}" })
 }
 
 pub fn repair(path: Path) {
   opened = site.open_to_edit(path)
   register = opened.register()
   done = opened.commit(Change { was: register, now: register })
-  for restored in done.arrivals { say("restore {restored}") }
-  for restored, _ in done.rewrites { say("restore {restored}") }
+  for restored in done.arrivals { Output.say("restore {restored}") }
+  for restored, _ in done.rewrites { Output.say("restore {restored}") }
   show(done)
-  say("the links and notices match the register")
+  Output.say("the links and notices match the register")
 }
 
 fn show(work: Work) {
-  for path in work.to_archive { say("archive {path}") }
-  for path, target in work.links { say("link {path} -> {target}") }
+  for path in work.to_archive { Output.say("archive {path}") }
+  for path, target in work.links { Output.say("link {path} -> {target}") }
 }
 
 pub fn audit_site(path: Path) {
@@ -169,38 +170,35 @@ pub fn audit_site(path: Path) {
   opened = site.open_to_read(path)
   register = opened.register()
   tree = opened.top.subfolder(places.public)
-  for stray in audit.unregistered(tree, register) { say("unregistered {stray}") }
+  for stray in audit.unregistered(tree, register) { Output.say("unregistered {stray}") }
 
   faults = audit.faults("{path}/{places.public}", tree, register)
-  for broken, fault in faults { say("broken {broken}: {fault}") }
+  for broken, fault in faults { Output.say("broken {broken}: {fault}") }
 
   paths = register.paths.size.with_noun("path", "paths")
   if not faults.is_empty() { fail refused("{faults.size} of {paths} failed the audit") }
   datasets = register.datasets.size.with_noun("dataset", "datasets")
-  say("tried {paths} of {datasets}, and all of them work")
+  Output.say("tried {paths} of {datasets}, and all of them work")
 }
 
-// The columns are for other programs to read, so names are written as the bytes that they are.
 pub fn list(path: Path, within: Str) {
   register = site.open_to_read(path).register()
   paths = register.paths_within(within)
   if paths.is_empty() and not within.is_empty() { fail refused("{within} isn't published") }
 
-  io.with_stdout(
-    add => for published in paths {
-      publication = register.paths[published]
-      dataset = register.datasets[publication.dataset]
-      status = if dataset.notice is not none {
-        "withdrawn"
-      } else if dataset.location == published {
-        "current"
-      } else {
-        "moved"
-      }
-
-      add(system.raw_name_bytes("{published}\t{publication.since}\t{status}\t{dataset.location}\n"))
+  for published in paths {
+    publication = register.paths[published]
+    dataset = register.datasets[publication.dataset]
+    status = if dataset.notice is not none {
+      "withdrawn"
+    } else if dataset.location == published {
+      "current"
+    } else {
+      "moved"
     }
-  )
+
+    Output.add_row("{published}\t{publication.since}\t{status}\t{dataset.location}")
+  }
 }
 
 // Prints the dataset that was published as `file`, and then those that its notice lists.
@@ -214,12 +212,8 @@ pub fn locate(path: Path, file: Str) {
 
   var locations: List<Text> = [dataset.location]
   if dataset.succession is some(own) { locations.extend(notices.lists(register)[own]) }
-  io.with_stdout(
-    add => for location in locations {
-      kind = if register.is_withdrawn(location) { "notice" } else { "data" }
-      add(system.raw_name_bytes("{kind}\t{location}\n"))
-    }
-  )
+  for location in locations {
+    kind = if register.is_withdrawn(location) { "notice" } else { "data" }
+    Output.add_row("{kind}\t{location}")
+  }
 }
-
-fn say(line: Str) { Console.line(system.unquoted_line(line)) }

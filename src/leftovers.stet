@@ -4,6 +4,7 @@ import io
 import ./contents
 import ./folders
 import ./litter
+import ./output { Output }
 import ./places
 import ./register { Register }
 import ./tree_paths
@@ -34,7 +35,7 @@ fn clear_or_set_aside(top: io.Folder, place: Str, remove: fn(Str) fails io.Error
     if is_underfoot(top, place) { fail Underfoot { folder: place } }
     kept = unused(top, aside)
     top.rename_new(place, kept)
-    Log.line("oldpaths: you may not clear away all that a run left, so it's set aside as {kept}")
+    Output.warn("oldpaths: you may not clear away all that a run left, so it's set aside as {kept}")
   }
 }
 
@@ -114,5 +115,5 @@ fn rescue(top: io.Folder, from: io.Folder, path: Str, refuge: Str) {
   kept = "{refuge}/{path}"
   folders.make_lasting(top, tree_paths.parent(kept))
   from.rename_new(path, kept, into: top)
-  Log.line("oldpaths: a file was saved in the tree during a change, and is kept as {kept}")
+  Output.warn("oldpaths: a file was saved in the tree during a change, and is kept as {kept}")
 }

@@ -5,6 +5,7 @@ import io
 import system
 import unix
 import ./commands
+import ./output { Output }
 import ./site
 import ./working_folder
 
@@ -49,8 +50,8 @@ Applying is cli.Cli { dry_run as "-n --dry-run" }
 Listing is cli.Cli { within as "PATH" }
 
 fn run(command: Command) {
-  // A command may hold the site's lock, so it never waits for a reader. Only waiting for the lock is
-  // logged at once.
+  // A command may hold the site's lock, so it never waits for a reader. Only waiting for the lock
+  // is logged at once.
   claim never uses Console
   claim never uses unix.Stderr
   claim never uses Log except [io.Folder.lock]
@@ -68,12 +69,11 @@ fn run(command: Command) {
 }
 
 fn report(exit_code: u8, messages: [Text]) -> u8 {
-  for message in messages { Log.line("oldpaths: {system.unquoted_line(message)}") }
+  for message in messages { Output.warn("oldpaths: {system.unquoted_line(message)}") }
   exit_code
 }
 
-fn main() -> u8 {
-  command = cli.read<Command>("oldpaths") catch e { return cli.report(e) }
+fn exit_code_of(command: Command) -> u8 {
   run(command) catch e {
     return match e {
       site.Refused(refused) => report(1, refused.reasons)
@@ -85,4 +85,15 @@ fn main() -> u8 {
   }
 
   0
+}
+
+fn main() -> u8 {
+  command = cli.read<Command>("oldpaths") catch e { return cli.report(e) }
+  var held = output.Held.new()
+  exit_code = with Output = edit held { exit_code_of(command) }
+  held.print() catch e {
+    return io.report(3, "oldpaths: {system.unquoted_line(e.unquoted())}")
+  }
+
+  exit_code
 }

@@ -2,6 +2,7 @@
 import io
 import ./blame
 import ./leftovers
+import ./output { Output }
 import ./places
 import ./register { Register }
 import ./staging
@@ -142,7 +143,7 @@ fn Site.recover(self) {
   if pending is some(now) { @check_working_folder(Change { was, now, is_resumed: true }) }
   leftovers.clear(@top, pending else was)
   if pending is some(now) {
-    Log.line("oldpaths: finishing a change that was interrupted")
+    Output.warn("oldpaths: finishing a change that was interrupted")
     _ = @commit(Change { was, now, is_resumed: true })
   }
 }

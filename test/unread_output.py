@@ -30,7 +30,10 @@ def start(files):
 def full_pipe():
     """Its two ends, and how many bytes are in it. Even one line has to wait for the reader."""
     reader, writer = os.pipe()
-    return reader, writer, os.write(writer, bytes(fcntl.fcntl(writer, fcntl.F_GETPIPE_SZ)))
+
+    # The runtime enlarges a smaller one, and then has no need to wait.
+    size = fcntl.fcntl(writer, fcntl.F_SETPIPE_SZ, 1 << 20)
+    return reader, writer, os.write(writer, bytes(size))
 
 
 def is_waiting_without_the_lock(run):
