@@ -318,6 +318,33 @@ def test_a_notice_that_can_not_be_rewritten_stops_the_plan_before_it_begins():
     assert tree_and_register() == before and "pending.json" not in records()
 
 
+def whole_site():
+    def held(path):
+        stat = path.lstat()
+        return stat.st_ino, stat.st_mode, stat.st_nlink, path.is_file() and path.read_bytes()
+
+    return {path: held(path) for path in Path("site").rglob("*")}
+
+
+def complaint_about_sticky(path):
+    advice = "its folder is sticky, so you must own one or the other"
+    return f"oldpaths: site/{path} ({advice}): access is denied\n"
+
+
+def test_a_sticky_folder_stops_a_plan_before_it_begins():
+    for folder, text, named in [("h", "withdraw h/a names", "h/a"), ("", "move h g", "h")]:
+        start("h/a", "k/b")
+        give(f"site/public/{folder}", A, 0o3775)
+        before = whole_site()
+        refused = run(B, ["./oldpaths", *plan(text)])
+        assert refused.returncode == 3
+        assert refused.stderr == complaint_about_sticky(f"public/{named}"), refused.stderr
+        assert whole_site() == before
+
+        succeed(B, *plan("withdraw k/b names"))
+        succeed(A, *plan(text))
+
+
 def test_an_owner_outside_the_sites_group_keeps_the_tree_in_that_group():
     web_server = 61033
     for mode in [0o2750, 0o2755]:
