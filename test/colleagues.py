@@ -345,6 +345,69 @@ def test_a_sticky_folder_stops_a_plan_before_it_begins():
         succeed(A, *plan(text))
 
 
+def check_sticky_folder(folder):
+    """A plan is stopped just if it has to replace something there that the system won't let it."""
+    plans = [
+        "withdraw h/a why",
+        "move h g",
+        "move h/s t",
+        "move k/c h/c",
+        "move k/c h/Thumbs.db",
+        "move k l",
+        "move old/d old/e",
+    ]
+    sticky = Path("site", folder)
+    for text, (folder_owner, owner) in itertools.product(plans, [(A, A), (A, B), (B, A)]):
+
+        def set_up():
+            start("h/a", "h/s/b", "h/notice", "h/d", "k/c")
+            succeed(A, *plan("replace h/notice why with k/c\nmove h/d old/d"))
+            Path("site/public/h/Thumbs.db").touch()
+            for entry in sticky.iterdir():
+                os.lchown(entry, owner, GROUP)
+            give(sticky, folder_owner, 0o3775)
+            return whole_site()
+
+        # Root may, and so shows what the plan replaces.
+        before = set_up()
+        as_root = subprocess.run(["./oldpaths", *plan(text)], capture_output=True, text=True)
+        assert as_root.returncode == 0, as_root.stderr
+        after = whole_site()
+        replaced = [
+            path.relative_to("site")
+            for path, (inode, *_) in before.items()
+            if path.parent == sticky and path in after and after[path][0] != inode
+        ]
+
+        before = set_up()
+        result = run(B, ["./oldpaths", *plan(text)])
+        case = f"{text} in {folder}, owned by {folder_owner} and {owner}: {result.stderr}"
+        if replaced and B not in [folder_owner, owner]:
+            assert result.returncode == 3 and whole_site() == before, case
+            assert result.stderr in map(complaint_about_sticky, replaced), case
+        else:
+            assert (result.returncode, result.stdout) == (0, as_root.stdout), case
+        succeed(B, "audit", "site")
+
+
+def test_no_sticky_folder_in_the_tree_leaves_a_plan_half_done():
+    for folder in ["public", "public/h", "public/h/s"]:
+        check_sticky_folder(folder)
+
+
+def test_no_sticky_folder_beside_the_tree_leaves_a_plan_half_done():
+    for folder in ["oldpaths", "oldpaths/withdrawn", "oldpaths/withdrawn/h"]:
+        check_sticky_folder(folder)
+
+
+def test_a_file_that_a_sticky_folder_keeps_from_being_rescued_leaves_no_empty_refuge():
+    start_with_upload()
+    give("site/oldpaths/exchange/links/h/new/draft", A, 0o664)
+    give("site/oldpaths/exchange/links/h/new", A, 0o3775)
+    succeed(B, "repair", "site")
+    assert records() == ["exchange.set-aside-1", "register.json"]
+
+
 def test_an_owner_outside_the_sites_group_keeps_the_tree_in_that_group():
     web_server = 61033
     for mode in [0o2750, 0o2755]:
