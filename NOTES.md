@@ -23,7 +23,7 @@
 13. `publish` never makes a dataset of litter.
 14. A draft is never taken for litter. It blocks the move of its folder, and is never lost.
 15. A refusal never calls a dataset's only copy a stranger's file.
-16. The folder that a command is run from never leaves a plan half done.
+16. Neither the folder that a command is run from nor a sticky folder leaves a plan half done.
 17. Commands take turns, and none waits on another's reader.
 
 ## Other rules
@@ -105,6 +105,8 @@
   one that's killed prints nothing, not even a warning about a file that it has rescued.
 - Finishing a change takes the rights to make it. Someone without them is told which folder or
   dataset stops them, and the site takes no other change until it's finished.
+- A sticky folder only stops a change that replaces something directly in it, which for oldpaths/ is
+  the register. One that moves whole may leave leftovers that its mover can't clear away.
 - Leftovers that a user may not clear away are renamed to oldpaths/staging.set-aside-N or
   exchange.set-aside-N, with a warning. The next change by someone who may clears them.
 - An interrupted change can't be finished while one of its datasets is missing, and nothing can be

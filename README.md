@@ -154,6 +154,10 @@ with `umask 002`, or run `setfacl -R -d -m g::rwX site/public` once. A dry run d
 permissions, so a plan that passes one can still fail with exit code 3, which leaves the tree as it
 was. You must also be able to write the folder of each notice whose list your plan changes.
 
+In a sticky folder, you must own the folder, or each file, link or folder in it that your plan
+replaces. Otherwise the plan names what stops it, and exits with 3 before anything changes. Every
+change replaces the register, so don't make `oldpaths/` sticky.
+
 You can shut the web server out of `oldpaths/` with ACLs, and it can still read the notices. If one
 that an earlier version wrote is closed to it, which the audit doesn't see, run `setfacl -b` on it.
 
@@ -244,10 +248,10 @@ another name or a notice, even an outdated one.
 - From each folder of a fixed site, a plan, a mend or an interrupted change does just what it does
   from outside, or is refused and changes nothing.
 - A colleague can carry on after another's run is killed at any change to the disk, in a few fixed
-  cases, and a dataset that they may not link is named. test/colleagues.py needs root and strace,
-  and is skipped without them. It stands in for each colleague by dropping root's privileges and
-  swapping the files' owners. `REAL_USERS=1` makes it change user instead, which hasn't been tried
-  yet.
+  cases, and a dataset that they may not link is named. A sticky folder stops just the plans that it
+  has to, before they begin. test/colleagues.py needs root and strace, and is skipped without them.
+  It stands in for each colleague by dropping root's privileges and swapping the files' owners.
+  `REAL_USERS=1` makes it change user instead, which hasn't been tried yet.
 
 The program can't stop someone from overwriting a dataset by hand, which the audit reports. And it
 believes an older register.json that's put in place of the current one, so the paths and plans that

@@ -1,7 +1,7 @@
 // Folders' permissions. Nobody's access to a new one depends on this user's umask.
 import file_details
 import io
-import unix { FileControl }
+import unix { FileControl, Metadata, Process }
 import ./acls
 import ./places
 import ./tree_paths { parent }
@@ -63,4 +63,35 @@ pub fn check_can_write(top: io.Folder, path: Str) {
   }
 
   if answer is :failed(reason) { fail top.error(path, reason) }
+}
+
+// What's in a sticky folder can only be replaced or taken away by its owner, by the folder's, or
+// with root's privileges.
+pub fn check_sticky(top: io.Folder, paths: [Text]) {
+  for folder, entries in paths.group_by(path => Text(parent(path))) {
+    details = file_details.metadata_in(top, folder) else continue
+    if details.mode & 0o1000 == 0 or details.user == Process.user() { continue }
+    foreign = entries.first_where(path => {
+      file_details.metadata_in(top, path) is some(entry) and entry.user != Process.user()
+    }) else continue
+
+    if not can_act_as_owner(top, folder, details) {
+      advice = "its folder is sticky, so you must own one or the other"
+      fail io.Error { path: "{top.name_of(foreign)} ({advice})", reason: :denied }
+    }
+  }
+}
+
+// Root may lack that privilege, and another user may have it. So this sets a time to what it
+// already is, which takes the same one.
+fn can_act_as_owner(top: io.Folder, path: Str, details: Metadata) -> Bool {
+  file_details.set_metadata(
+    top,
+    path,
+    accessed: details.accessed,
+  ) catch io.Error { reason: :denied, .. } {
+    return false
+  }
+
+  true
 }

@@ -111,6 +111,7 @@ fn unused(top: io.Folder, prefix: Str) -> Text {
 fn rescue(top: io.Folder, from: io.Folder, path: Str, refuge: Str) {
   // Otherwise each try by someone who may not would leave another empty refuge.
   folders.check_can_write(from, tree_paths.parent(path))
+  folders.check_sticky(from, [path])
 
   kept = "{refuge}/{path}"
   folders.make_lasting(top, tree_paths.parent(kept))

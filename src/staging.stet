@@ -32,6 +32,9 @@ fn join(folder: Str, path: Str) -> Text {
 
 // Builds all that's new, and makes sure that it can go in, since there's no way back after that.
 pub fn prepare(top: io.Folder, work: Work, survey: Survey) {
+  replaced = work.replaced(survey).map(path => join(places.public, path))
+  folders.check_sticky(top, replaced + [places.register, places.pending])
+
   for round in Round.all { folders.make_temporary(top, "{places.staging}/{round.name}") }
   check_can_swap(top)
   for folder in work.changed_folders(survey) { check_can_change(top, join(places.public, folder)) }

@@ -440,6 +440,11 @@ pub fn Work.changed_folders(self, survey: Survey) -> List<Text> {
   folders.keys().filter(folder => survey.is_folder(folder))
 }
 
+// The files, links and folders on the disk that the work swaps out of the tree.
+pub fn Work.replaced(self, survey: Survey) -> List<Text> {
+  @displaced().keys().filter(path => survey.tree.has(path))
+}
+
 fn Work.displaced(self) -> Set<Text> { Set.of(@arrivals + @links.keys() + @rewrites.keys()) }
 
 fn is_within_any(path: Str, tops: Set<Text>) -> Bool {
