@@ -213,9 +213,10 @@ The proofs cover what the program decides. What it then does on the disk is only
   way of the work. Only a regular file with such a name is thrown away as litter, so no draft is.
   Which litter goes and which stays, clearing it away, rescuing an edition of a dataset with such a
   name, and what the audit says of litter are only tested.
-- **Choosing which of a dataset's files to blame** never picks one that may have the published
-  contents, the one where the dataset was, or in an interrupted change any rival of it, unless
-  another file is known to have those contents. Finding and reading the files is only tested.
+- **Blame:** a file at one of a dataset's places that may have the published contents is only called
+  a stranger's if another is known to have them. The same goes for the file where the dataset was,
+  whatever it holds, and in an interrupted change for any rival of it. Finding and reading those
+  files, and that the stranger's is the one that's named, are only tested.
 - **The audit** passes only if each path of the register has passed the check of its link, and each
   dataset the check of its contents. That those two checks notice damage is only tested.
 - A dry run, an audit and `where` write no files.
