@@ -7,39 +7,37 @@
 2. A retired path is never given to an unrelated dataset.
 3. A forwarding link points straight to the current location, so no path goes through two links.
 4. A folder that moved whole leaves one link, until its contents scatter.
-5. A reorganization never destroys a file, whether it's published, withdrawn or someone's draft.
-   An outdated notice is discarded, and so is litter whose place is taken.
-6. A plan is carried out whole or not at all. A refused plan and a dry run change nothing.
+5. A change never destroys a file, whether it's published, withdrawn or someone's draft. It discards
+   only outdated notices, and litter whose place is taken. A draft is never taken for litter, so it
+   blocks the move of its folder.
+6. A plan is carried out whole or not at all, whichever folder it's run from and whichever folders
+   are sticky, and never twice. A refused plan and a dry run change nothing.
 7. The audit passes only if every historical path reaches what it should.
 8. A withdrawal is final: its file is never served again, and nothing in its notice changes but the
-   list.
+   list. That list says exactly where the data is now, however the successors are later moved,
+   replaced or withdrawn.
 9. A plan leaves alone every dataset that it doesn't name, except to rewrite a notice whose list it
    changes.
 10. Whatever one colleague's umask is, and wherever their run stops, another with the same rights
     can carry on.
-11. No plan is carried out twice.
-12. A notice lists exactly where its data is now, however its successors are later moved, replaced
-    or withdrawn.
-13. `publish` never makes a dataset of litter.
-14. A draft is never taken for litter. It blocks the move of its folder, and is never lost.
-15. A refusal never calls a dataset's only copy a stranger's file.
-16. Neither the folder that a command is run from nor a sticky folder leaves a plan half done.
-17. Commands take turns, and none waits on another's reader.
+11. `publish` never makes a dataset of litter.
+12. A refusal never calls a dataset's only copy a stranger's file.
+13. Commands take turns, and none waits on another's reader.
 
 ## Other rules
 - A path counts as published once it's in the register. A folder's link also exposes files that are
   added to its target later, but those paths aren't promises. They may stop working, or be given to
   another dataset.
-- A retired folder's name may take new files, but it can never become a file.
+- Nothing can be unpublished. A retired folder's name may take new files, but it can never become a
+  file.
 - Only regular files are datasets, hidden ones included, apart from litter. Other people's links and
   special files are left alone, and the audit lists them as unregistered without failing.
 - An empty folder isn't published, and goes away if a link replaces the folder around it. So does
   one that holds only litter.
-- A dataset with one of litter's names stays a dataset, and there's no way to unpublish it.
-- Litter that's just where a dataset, a link or a notice has to go is thrown away, though its folder
-  stays.
-- If litter has replaced a link or a notice, the audit reports the paths that this breaks, and the
-  next change mends them.
+- Litter gives way to a dataset, a link or a notice. If it has replaced a link or a notice, the
+  audit reports the paths that this breaks, and the next change mends them. But a file with such a
+  name is rescued like any other if it's swapped out of the place that a dataset is leaving, or out
+  of any published path after a crash or in leftovers that were set aside.
 - A path has at most 1,024 bytes, so that any later link fits Linux's limit, and no ASCII control
   character. In a plan it has no slash at either end.
 - Moving a folder to one that exists merges them. A dataset may move back to a path of its own.
@@ -49,10 +47,9 @@
   nothing published since, instead does nothing and succeeds. A refused plan or a dry run doesn't
   count as applied, and an interrupted one counts once any command finishes it.
 - A register from an earlier version records only its latest plan, if any. The others count as new.
-- A folder whose contents moved into a folder above it keeps individual links, since one link would
-  make an endless tree for anyone who mirrors it.
-- A folder that something left earlier keeps individual links, since one link would send the earlier
-  path through a second link, or nowhere.
+- A folder keeps individual links if its contents moved into a folder above it, since one link would
+  make an endless tree for anyone who mirrors it. So does one that something left earlier, since one
+  link would send the earlier path through a second link, or nowhere.
 - Two folder links may form a loop, since each folder moved whole, as after
   `move health/stats stats` and `move stats/health health`.
 - A notice stands at the dataset's own path, gives the reason and the date in UTC, and moves with
@@ -84,10 +81,7 @@
   perhaps its only copy. A file at any other path isn't compared with the dataset.
 - A file or a link that's saved during a change, at a place that's being swapped out, is kept in
   oldpaths/rescued/, with a warning. At a published path, a link isn't kept, and nor is a file that
-  has another name. Litter is never kept.
-- A file with one of litter's names is rescued like any other if it may be an edition of a dataset.
-  That's so at the place that the dataset is leaving, and after a crash or in leftovers that were
-  set aside, it can be so at any published path.
+  has another name.
 - A moved file keeps its owner, mode and times. A new folder takes the permissions and ACLs of
   the one that most of its datasets came from, not counting the top of the tree, or else of the
   nearest one above it. In a tie, the first by name wins.
