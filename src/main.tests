@@ -310,3 +310,71 @@ test "a dataset that's lost during an interrupted change is reported with advice
     )
   })
 }
+
+// The register of a site where health/ has moved to welfare/, and tax/2019.csv is withdrawn.
+const restored_register = `{"datasets":[{"location":"welfare/flu.csv",`
+  + `"sha256":"507d2a14c5268baf682e5355ea407e3793db1a339e4b7823e2013fdc36354090"},`
+  + `{"location":"welfare/herds.csv",`
+  + `"sha256":"7fc48b6f874dc08537d1780d7d84c25392333e6473fdd79538aa9fc06a0d8ecb"},`
+  + `{"location":"tax/2019.csv",`
+  + `"sha256":"128349d53561386883658425a2b43383d5722c58999ab4ca0303bfbe73796ae0",`
+  + `"notice":"This dataset has been withdrawn.\n\nDataset: tax/2019.csv\n`
+  + `Withdrawn: 2026-05-04\nReason: It named taxpayers.\n"},`
+  + `{"location":"tax/2020.csv",`
+  + `"sha256":"410c345b9d8774f3b37524826fff6250b8224887cf289f577d2807c47bf68a9c"}],`
+  + `"paths":{"health/flu.csv":{"dataset":0,"since":"2019-02-01"},`
+  + `"health/herds.csv":{"dataset":1,"since":"2019-02-01"},`
+  + `"tax/2019.csv":{"dataset":2,"since":"2020-03-02"},`
+  + `"tax/2020.csv":{"dataset":3,"since":"2021-03-01"},`
+  + `"welfare/flu.csv":{"dataset":0,"since":"2025-06-30"},`
+  + `"welfare/herds.csv":{"dataset":1,"since":"2025-06-30"}},"plans":[]}`
+
+// That site, as it's restored from a backup that has neither its link nor its notice.
+fn with_restored_site(scene: fn()) {
+  with_site([], () => {
+    write_file("site/oldpaths/register.json", restored_register)
+    write_file("site/public/welfare/flu.csv", "week,cases\n")
+    write_file("site/public/welfare/herds.csv", "farm,cows\n")
+    write_file("site/public/tax/2020.csv", "band,payers\n")
+    scene()
+  })
+}
+
+test "a site without its links and notices lists every path, and fails the audit" with scenarios {
+  with_restored_site(() => {
+    expect succeed("list site")
+      == "health/flu.csv\t2019-02-01\tmoved\twelfare/flu.csv\n"
+        + "health/herds.csv\t2019-02-01\tmoved\twelfare/herds.csv\n"
+        + "tax/2019.csv\t2020-03-02\twithdrawn\ttax/2019.csv\n"
+        + "tax/2020.csv\t2021-03-01\tcurrent\ttax/2020.csv\n"
+        + "welfare/flu.csv\t2025-06-30\tcurrent\twelfare/flu.csv\n"
+        + "welfare/herds.csv\t2025-06-30\tcurrent\twelfare/herds.csv\n"
+    expect run_command("audit site") == CommandResult {
+      exit_code: 1,
+      stdout: "broken health/flu.csv: leads nowhere\nbroken health/herds.csv: leads nowhere\n"
+        + "broken tax/2019.csv: leads nowhere\n",
+      stderr: "oldpaths: 3 of 6 paths failed the audit\n",
+    }
+  })
+}
+
+test "once such a site is repaired, it takes editions and plans, and keeps its retired paths"
+    with scenarios {
+  with_restored_site(() => {
+    expect succeed("repair site")
+      == "restore tax/2019.csv\nlink health -> welfare\nthe links and notices match the register\n"
+
+    write_file("site/public/welfare/flu.csv", "week,cases\n1,40\n")
+    expect run_command("revise site health/flu.csv")
+      == refusal("health/flu.csv is retired: health/flu.csv is now at welfare/flu.csv")
+    expect succeed("revise site welfare") == "revise welfare/flu.csv\nrevised 1 dataset\n"
+
+    expect try_plan("move tax/2020.csv health/flu.csv\n")
+      == refusal("line 1 of the plan: health/flu.csv was published for another dataset")
+    scatter = "move welfare/herds.csv farming/herds.csv\n"
+    expect apply(scatter)
+      == "link health/flu.csv -> welfare/flu.csv\nlink health/herds.csv -> farming/herds.csv\n"
+        + "link welfare/herds.csv -> farming/herds.csv\napplied: 1 moved, 0 withdrawn\n"
+    expect apply(scatter) == "this plan is already applied\n"
+  })
+}
