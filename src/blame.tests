@@ -1,11 +1,12 @@
 // Which file a refusal names, when there's another at one of a dataset's places.
 import io
-import sim
 import server/scenarios {
   CommandResult, main_host, read_file, remove_file, run_command, write_file,
 }
 import ./tree_paths
-import ./scenes { apply, by_hand, listing, read_in_site, refusal, succeed, visit, with_site }
+import ./scenes {
+  apply, by_hand, kill_plan, listing, read_in_site, refusal, succeed, visit, with_site,
+}
 
 fn stranger_at(path: Str) -> CommandResult {
   refusal("{path} is in the way, and isn't what was published there")
@@ -135,15 +136,7 @@ test "wherever a plan is killed and a stranger's file turns up, believing a refu
     for at, path in ["b/x", "w"] { write_file("site/public/{path}", data[at]) }
 
     write_file("plan", "move b/x c/x\nwithdraw w why")
-    operation = each(1..=600)
-    (_, killed) = sim.pause_at_file_operation(
-      operation,
-      1m,
-      () => run_command("apply site plan"),
-      caller => sim.kill(caller),
-    )
-
-    if operation == 600 { expect killed is none }  // So no operation was left out.
+    kill_plan(max_operations: 600)
     if read_in_site("oldpaths/pending.json") is none { return }
 
     place = each(dataset_places)

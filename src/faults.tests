@@ -9,7 +9,8 @@ import server/scenarios {
 import ./contents
 import ./main
 import ./scenes {
-  apply, by_hand, listing, refusal, repeat_refusal, succeed, try_plan, visit, with_site,
+  apply, apply_with_pause, by_hand, kill_plan, listing, refusal, repeat_refusal, succeed, try_plan,
+  visit, watch_plan, with_site,
 }
 
 // The plan expands two links, collapses a folder, moves a file back, and withdraws one as it moves.
@@ -88,15 +89,7 @@ test "a plan that's run again after a power cut is finished, even if writes were
 
 test "old paths work at every moment of a reorganization" with scenarios {
   with_plan_ready(() => {
-    operation = each(1..=900)
-    (_, looked) = sim.pause_at_file_operation(
-      operation,
-      1m,
-      () => succeed("apply site plan"),
-      _ => expect_old_paths_work(),
-    )
-
-    if operation == 900 { expect looked is none }  // So no operation was left out.
+    watch_plan(() => expect_old_paths_work())
     expect_applied()
   })
 }
@@ -147,20 +140,14 @@ test "an archive on another disk refuses a withdrawal before anything changes" w
 test "a file that someone saves during a reorganization is never lost" with scenarios {
   with_site(["a/x", "y"], () => {
     write_file("plan", "move a b\nmove y z")
-    (path, operation) = (each("a/draft", "y", "z"), each(1..=400))
-    (_, saved) = sim.pause_at_file_operation(
-      operation,
-      1m,
-      () => run_command("apply site plan"),
-      _ => {
-        main_host().run_function(() => {
-          io.save("site/new", "precious")
-          io.rename("site/new", system.any_path("site/public/{path}"))
-        })
-      },
-    )
+    path = each("a/draft", "y", "z")
+    (_, saved) = apply_with_pause(_ => {
+      main_host().run_function(() => {
+        io.save("site/new", "precious")
+        io.rename("site/new", system.any_path("site/public/{path}"))
+      })
+    })
 
-    if operation == 400 { expect saved is none }  // So no operation was left out.
     _ = run_command("repair site")
     if saved is not none {
       expect listing("")
@@ -311,15 +298,7 @@ test "whatever is put at an unpublished path during a change stays, or is kept w
   with_site(["a/x"], () => {
     write_file("plan", "move a b")
     (stranger, path) = (each(Stranger.all), each("a/draft", "a/new/draft", "b/draft"))
-    operation = each(1..=400)
-    (result, added) = sim.pause_at_file_operation(
-      operation,
-      1m,
-      () => run_command("apply site plan"),
-      _ => add_stranger(stranger, path),
-    )
-
-    if operation == 400 { expect added is none }  // So no operation was left out.
+    (result, added) = apply_with_pause(_ => add_stranger(stranger, path))
     warnings = result.stderr + run_command("repair site").stderr
     found =
       listing("").map(line => Text(line.cut_text(" -> ").0)).filter(at => at.ends_with("draft"))
@@ -347,15 +326,7 @@ test "wherever a change is killed, a dataset that's then lost can be withdrawn a
     with scenarios {
   with_site(["a/x", "a/y"], () => {
     write_file("plan", each("move a b", "move a/x b/x"))
-    operation = each(1..=400)
-    (_, killed) = sim.pause_at_file_operation(
-      operation,
-      1m,
-      () => run_command("apply site plan"),
-      caller => sim.kill(caller),
-    )
-
-    if operation == 400 { expect killed is none }  // So no operation was left out.
+    kill_plan()
     erase("a/x")
     refused = run_command("repair site")
     expect refused.exit_code == 1
@@ -373,15 +344,7 @@ test "wherever a plan is killed, and whichever command comes next, it's carried 
     write_file("plan", "move a a/old")
     write_file("other", "move b c")
     next = each("publish site", "apply site other", "revise site b", "repair site")
-    operation = each(1..=400)
-    (_, killed) = sim.pause_at_file_operation(
-      operation,
-      1m,
-      () => run_command("apply site plan"),
-      caller => sim.kill(caller),
-    )
-
-    if operation == 400 { expect killed is none }  // So no operation was left out.
+    kill_plan()
     write_file("site/public/news", "new")
     expect run_command(next).exit_code == 0
     _ = succeed("publish site")

@@ -1,8 +1,8 @@
 // Crashes and failing disks, at each step of a plan that changes notices' lists.
-import sim
 import server/scenarios { run_command, write_file }
 import ./scenes {
-  apply, is_working_notice, listing, read_in_site, save_through_links, succeed, visit, with_site,
+  apply, apply_with_pause, is_working_notice, listing, read_in_site, save_through_links, succeed,
+  visit, watch_plan, with_site,
 }
 
 // Two folders arrive, each with a notice that lists the other's data, so neither can simply go
@@ -42,15 +42,7 @@ fn expect_applied() {
 
 test "every listed path works at every moment of a change" with scenarios {
   with_plan_ready(() => {
-    operation = each(1..=900)
-    (_, looked) = sim.pause_at_file_operation(
-      operation,
-      1m,
-      () => succeed("apply site plan"),
-      _ => expect_every_path_works(),
-    )
-
-    if operation == 900 { expect looked is none }  // So no operation was left out.
+    watch_plan(() => expect_every_path_works())
     expect_applied()
   })
 }
@@ -84,15 +76,7 @@ test "a file that someone saves over a notice as it's rewritten is never lost" w
     _ = apply("replace old why with new")
     write_file("plan", "move new newer")
     edited = heading("old") + "See: new\nAsk Ann.\n"
-    operation = each(1..=400)
-    (_, saved) = sim.pause_at_file_operation(
-      operation,
-      1m,
-      () => run_command("apply site plan"),
-      _ => save_through_links("old", edited),
-    )
-
-    if operation == 400 { expect saved is none }  // So no operation was left out.
+    (_, saved) = apply_with_pause(_ => save_through_links("old", edited))
     if saved is not none {
       expect visit("old") == edited or read_in_site("oldpaths/rescued/1/old") == edited
     }

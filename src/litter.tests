@@ -1,6 +1,5 @@
 import file_details
 import io
-import sim
 import system
 import server/scenarios { CommandResult, main_host, run_command, write_file }
 import ./contents
@@ -9,8 +8,8 @@ import ./model {
   write_plan,
 }
 import ./scenes {
-  apply, by_hand, listing, read_in_site, refusal, save_through_links, succeed, try_plan, visit,
-  with_site,
+  apply, apply_with_pause, by_hand, kill_plan, listing, read_in_site, refusal, save_through_links,
+  succeed, try_plan, visit, with_site,
 }
 
 test "only the three exact names count, at any depth" {
@@ -151,20 +150,11 @@ test "a link, a pipe or a draft's folder with one of the names blocks a move, or
 // Runs the plan, and saves a file before each of its file operations in turn. Returns its result,
 // and the tree as it was just before the file was saved.
 fn apply_while_saving(path: Str, text: Str) -> (CommandResult, List<Text>?) {
-  operation = each(1..=400)
-  (result, seen) = sim.pause_at_file_operation(
-    operation,
-    1m,
-    () => run_command("apply site plan"),
-    _ => {
-      tree = listing()
-      save_through_links(path, text)
-      tree
-    },
-  )
-
-  if operation == 400 { expect seen is none }  // So no operation was left out.
-  (result, seen)
+  apply_with_pause(_ => {
+    tree = listing()
+    save_through_links(path, text)
+    tree
+  })
 }
 
 test "litter that turns up during a change is neither in the way nor rescued" with scenarios {
@@ -279,19 +269,6 @@ test "an edition of a dataset with one of the names that's saved during a change
     (_, seen) = apply_while_saving("a/Thumbs.db", "precious")
     if seen is not none { expect is_on_disk("precious") }
   })
-}
-
-// Kills the plan before each of its file operations in turn.
-fn kill_plan() {
-  operation = each(1..=400)
-  (_, killed) = sim.pause_at_file_operation(
-    operation,
-    1m,
-    () => run_command("apply site plan"),
-    caller => sim.kill(caller),
-  )
-
-  if operation == 400 { expect killed is none }  // So no operation was left out.
 }
 
 test "wherever a dataset's move onto litter is killed, it can be finished" with scenarios {

@@ -1,6 +1,7 @@
 // Helpers for the tests that run commands on a simulated machine, whose site is the folder "site".
 import file_details
 import io
+import sim
 import system
 import server/scenarios { CommandResult, main_host, run_command, write_file }
 import ./main
@@ -44,6 +45,31 @@ pub fn try_plan(plan_text: Str) -> CommandResult {
 pub fn apply(plan_text: Str) -> Text {
   write_file("plan", plan_text)
   succeed("apply site plan")
+}
+
+// Applies the plan that's saved in "plan", and pauses it for `intrude`, which is given the paused
+// run. The test is repeated with the pause before each file operation in turn, and then with none,
+// when the second result is none too.
+pub fn apply_with_pause<T>(
+  intrude: concurrent fn(Int) -> T,
+  max_operations: Int = 400,
+) -> (CommandResult, T?) {
+  operation = each(1..=max_operations)
+  (result, intruded) =
+    sim.pause_at_file_operation(operation, 1m, () => run_command("apply site plan"), intrude)
+  if operation == max_operations { expect intruded is none }  // So no operation was left out.
+  (result, intruded)
+}
+
+// Kills that plan before each of its file operations in turn.
+pub fn kill_plan(max_operations: Int = 400) {
+  _ = apply_with_pause(run => sim.kill(run), max_operations)
+}
+
+// Makes a check before each file operation of that plan, which has to succeed.
+pub fn watch_plan(check: concurrent fn()) {
+  (result, _) = apply_with_pause(_ => check(), max_operations: 900)
+  expect result.stderr == "" and result.exit_code == 0
 }
 
 // What a visitor to the site gets, as the system follows the links.
