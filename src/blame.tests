@@ -5,11 +5,8 @@ import server/scenarios {
 }
 import ./tree_paths
 import ./scenes {
-  apply, by_hand, kill_plan, listing, read_in_site, refusal, succeed, visit, with_site,
-}
-
-fn stranger_at(path: Str) -> CommandResult {
-  refusal("{path} is in the way, and isn't what was published there")
+  apply, by_hand, files_in, in_the_way, is_on_disk, kill_plan, listing, read_in_site, refusal,
+  succeed, visit, with_site,
 }
 
 fn either(first: Str, second: Str) -> CommandResult {
@@ -19,14 +16,17 @@ fn either(first: Str, second: Str) -> CommandResult {
   )
 }
 
-fn every_file() -> List<(Text, Text?)> { listing("").map(file => (file, read_in_site(file))) }
+// The site's files and links, and what each file holds.
+fn snapshot() -> (List<Text>, List<Text?>) {
+  (listing(""), files_in("").map(file => read_in_site(file)))
+}
 
 fn expect_refusal(arguments: Str, expected: CommandResult) {
-  before = every_file()
+  before = snapshot()
   result = run_command(arguments)
   stderr = result.stderr.trim_prefix("oldpaths: finishing a change that was interrupted\n")
   expect CommandResult { ..result, stderr } == expected
-  expect every_file() == before
+  expect snapshot() == before
 }
 
 // The plan is carried out in the tree, but is still pending. Each dataset holds its first path.
@@ -60,7 +60,7 @@ test "a file that's saved over an old path's link after a crash is the one that'
     with scenarios {
   with_pending("move a/x b/x", () => {
     save_over("a/x", "tonight's export\n")
-    expect_refusal("repair site", stranger_at("a/x"))
+    expect_refusal("repair site", in_the_way("a/x"))
 
     remove_file("site/public/a/x")
     expect run_command("repair site").exit_code == 0
@@ -73,7 +73,7 @@ test "a draft at the destination of an interrupted move is the one that's named"
   with_pending("move a/x b/x", () => {
     save_over("a/x", "a/x")
     save_over("b/x", "someone's draft\n")
-    expect_refusal("repair site", stranger_at("b/x"))
+    expect_refusal("repair site", in_the_way("b/x"))
   })
 }
 
@@ -95,16 +95,12 @@ test "a stray file where a dataset would be put away is named, and stops no othe
     write_file("site/oldpaths/withdrawn/k/k.csv", "stray\n")
     write_file("plan", "withdraw k/k.csv x\n")
     for command in ["apply site plan --dry-run", "apply site plan"] {
-      expect_refusal(command, stranger_at("oldpaths/withdrawn/k/k.csv"))
+      expect_refusal(command, in_the_way("oldpaths/withdrawn/k/k.csv"))
     }
 
     expect apply("withdraw k/m.csv x\n") == "archive k/m.csv\napplied: 0 moved, 1 withdrawn\n"
     expect succeed("audit site") == "tried 2 paths of 2 datasets, and all of them work\n"
   })
-}
-
-fn is_on_disk(text: Str) -> Bool {
-  every_file().any(((file, held)) => not file.contains(" -> ") and held == text)
 }
 
 // Removes each file that's called a stranger's, as a user who believes the refusal would.

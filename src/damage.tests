@@ -6,7 +6,7 @@ import ./model {
   Dataset, Lines, Plan, Step, all_places, link_on_way, links_on_disk, pick, served_for, site_state,
   with_history, write_plan,
 }
-import ./scenes { by_hand, listing, read_in_site, visit }
+import ./scenes { by_hand, entries_in, files_in, read_in_site, visit }
 import ./tree_paths { link_text }
 
 type History = List<Step> where it.size <= 5
@@ -68,13 +68,13 @@ fn do_damage(datasets: [Dataset], damages: Damages) {
 
 // What a regular file holds, if there's one at `path` and it's behind no link.
 fn file_at(path: Str) -> Text? {
-  if listing().has(path) { visit(path) } else { none }
+  if files_in("public").has(path) { visit(path) } else { none }
 }
 
 // The paths that don't show their dataset's `contents`, at its location and through one link at
 // most.
 fn broken_paths(datasets: [Dataset], contents: [Text?]) -> List<Text> {
-  (links, on_disk) = (links_on_disk(), listing())
+  (links, on_disk) = (links_on_disk(), files_in("public"))
   var broken = List<Text>()
   for id, dataset in datasets {
     for path in dataset.paths {
@@ -110,16 +110,15 @@ test "the audit names exactly the paths that damage has broken" (history: Histor
 // All that's in the tree except for folders, and for links at published places, which can be
 // mended.
 fn unmendable(datasets: [Dataset]) -> List<(Text, Text?)> {
-  names = listing().map(line => Text(line.cut_text(" -> ").0))
-  (links, published) = (links_on_disk(), all_places(datasets))
-  names
-    .filter(name => not (links.has(name) and published.has(name)))
-    .map(name => (name, file_at(name)))
+  published = all_places(datasets)
+  entries_in("public")
+    .filter(entry => entry.link_text is none or not published.has(entry.path))
+    .map(entry => (entry.path, file_at(entry.path)))
 }
 
 // What every file of the site holds, apart from the register and notices.
 fn data_on_disk() -> Set<Text> {
-  files = listing("").filter(line => not line.contains(" -> ") and line != "oldpaths/register.json")
+  files = files_in("").filter(file => file != "oldpaths/register.json")
   Set.of(files.filter_map(file => read_in_site(file)).filter(text => not is_notice(text)))
 }
 

@@ -9,8 +9,8 @@ import server/scenarios {
 import ./contents
 import ./main
 import ./scenes {
-  apply, apply_with_pause, by_hand, kill_plan, listing, refusal, repeat_refusal, succeed, try_plan,
-  visit, watch_plan, with_site,
+  apply, apply_with_pause, by_hand, entries_in, files_in, is_on_disk, kill_plan, listing, refusal,
+  repeat_refusal, succeed, try_plan, visit, watch_plan, with_site,
 }
 
 // The plan expands two links, collapses a folder, moves a file back, and withdraws one as it moves.
@@ -149,10 +149,7 @@ test "a file that someone saves during a reorganization is never lost" with scen
     })
 
     _ = run_command("repair site")
-    if saved is not none {
-      expect listing("")
-        .any(file => not file.contains(" -> ") and read_file("site/{file}") == "precious")
-    }
+    if saved is not none { expect is_on_disk("precious") }
   })
 }
 
@@ -300,8 +297,7 @@ test "whatever is put at an unpublished path during a change stays, or is kept w
     (stranger, path) = (each(Stranger.all), each("a/draft", "a/new/draft", "b/draft"))
     (result, added) = apply_with_pause(_ => add_stranger(stranger, path))
     warnings = result.stderr + run_command("repair site").stderr
-    found =
-      listing("").map(line => Text(line.cut_text(" -> ").0)).filter(at => at.ends_with("draft"))
+    found = entries_in("").map(entry => entry.path).filter(at => at.ends_with("draft"))
     if added is not none {
       expect found is [at] and (at.starts_with("public/") or warnings.contains("kept as {at}\n"))
     }
@@ -310,7 +306,7 @@ test "whatever is put at an unpublished path during a change stays, or is kept w
 
 // Removes every name that a file has in the tree, as someone who wants it gone would.
 fn erase(contents: Str) {
-  files = listing().filter(line => not line.contains(" -> ") and visit(line) == contents)
+  files = files_in("public").filter(file => visit(file) == contents)
   by_hand(tree => for file in files { tree.remove(file) })
 }
 

@@ -8,8 +8,8 @@ import ./model {
   write_plan,
 }
 import ./scenes {
-  apply, apply_with_pause, by_hand, kill_plan, listing, read_in_site, refusal, save_through_links,
-  succeed, try_plan, visit, with_site,
+  apply, apply_with_pause, by_hand, in_the_way, is_on_disk, kill_plan, listing, read_in_site,
+  refusal, save_through_links, succeed, try_plan, visit, with_site,
 }
 
 test "only the three exact names count, at any depth" {
@@ -24,7 +24,7 @@ fn drop(paths: [Str]) {
   for path in paths { write_file("site/public/{path}", path) }
 }
 
-// The ticket's tree, once it's published.
+// A published tree with litter at several depths, and datasets whose names only look like litter's.
 fn with_office(scene: fn()) {
   with_site([], () => {
     drop([
@@ -67,10 +67,6 @@ test "the audit lists a link or a pipe that has one of the names" with scenarios
       == "unregistered Thumbs.db\nunregistered desktop.ini\n"
         + "tried 1 path of 1 dataset, and all of them work\n"
   })
-}
-
-fn in_the_way(path: Str) -> CommandResult {
-  refusal("{path} is in the way, and isn't what was published there")
 }
 
 test "litter goes with the folder that's replaced, but not in a dry run or a refused plan"
@@ -256,10 +252,6 @@ test "litter in the place of a link or a notice fails the audit until a change m
     expect listing("") == intact and visit("a/Thumbs.db") == served
     _ = succeed("audit site")
   })
-}
-
-fn is_on_disk(text: Str) -> Bool {
-  listing("").any(file => not file.contains(" -> ") and read_in_site(file) == text)
 }
 
 test "an edition of a dataset with one of the names that's saved during a change is never lost"

@@ -6,8 +6,8 @@ import server/scenarios {
 }
 import ./contents
 import ./scenes {
-  apply, by_hand, listing, publish, refusal, repeat_refusal, save_through_links, succeed, try_plan,
-  visit, with_site,
+  apply, by_hand, in_the_way, listing, publish, refusal, repeat_refusal, save_through_links,
+  succeed, try_plan, visit, with_site,
 }
 
 test "publish registers each new file once" with scenarios {
@@ -111,8 +111,7 @@ test "a dry run and a refused plan change nothing" with scenarios {
   with_site(["a/x", "b/y"], () => {
     write_file("site/public/b/draft", "")
     register = read_file("site/oldpaths/register.json")
-    expect try_plan("move a c\nmove b d")
-      == refusal("b/draft is in the way, and isn't what was published there")
+    expect try_plan("move a c\nmove b d") == in_the_way("b/draft")
     expect try_plan("move a c\nmove e f") == refusal("line 2 of the plan: e isn't published")
     write_file("plan", "move a c")
     expect succeed("apply site plan --dry-run") == "link a -> c\ndry run: 1 moved, 0 withdrawn\n"
@@ -161,7 +160,7 @@ test "a refused plan and a dry run don't count as applied" with scenarios {
     expect try_plan("move a b") == refusal("line 1 of the plan: a isn't published")
     publish(["a/x"])
     write_file("site/public/b", "draft")
-    expect try_plan("move a b") == refusal("b is in the way, and isn't what was published there")
+    expect try_plan("move a b") == in_the_way("b")
     remove_file("site/public/b")
     _ = succeed("apply site plan --dry-run")
     publish(["c"])
@@ -225,8 +224,7 @@ test "a new edition passes the audit once it's accepted, and a notice can't be r
     expect visit("a/x") == "second edition"
 
     write_file("site/public/b/z", "back again")
-    expect run_command("revise site b/z")
-      == refusal("b/z is in the way, and isn't what was published there")
+    expect run_command("revise site b/z") == in_the_way("b/z")
   })
 }
 

@@ -1,6 +1,9 @@
 // Years of generated reorganizations, checked after each against a plain model of the spec.
 import server/scenarios { CommandResult, read_file, run_command, write_file }
-import ./scenes { by_hand, listing, repeat_refusal, save_through_links, succeed, visit, with_site }
+import ./scenes {
+  by_hand, entries_in, files_in, listing, repeat_refusal, save_through_links, succeed, visit,
+  with_site,
+}
 
 // With few names, moves often meet each other's old paths.
 pub type Name = a | b | c
@@ -359,14 +362,14 @@ fn has_moved_whole(datasets: [Dataset], folder: Str, target: Str) -> Bool {
 // The tree's links, each with its target as a path from the top.
 pub fn links_on_disk() -> Map<Text, Text> {
   var links = Map<Text, Text>()
-  for line in listing() {
-    (link, some(text)) = line.cut_text(" -> ") else continue
-    var names = link.split('/').list()
+  for entry in entries_in("public") {
+    text = entry.link_text else continue
+    var names = entry.path.split('/').list()
     for name in [".."] + text.split('/').list() {
       if name == ".." { expect names.pop() is not none } else { names.push(name) }
     }
 
-    links[link] = names.join("/")
+    links[entry.path] = names.join("/")
   }
 
   links
@@ -376,7 +379,7 @@ pub fn expect_rules_hold(datasets: [Dataset]) {
   links = links_on_disk()
   locations = datasets.map(dataset => dataset.location)
   paths = datasets.flat_map(dataset => dataset.paths)
-  expect listing().filter(line => not line.contains(" -> ")).sorted() == locations.sorted()
+  expect files_in("public").sorted() == locations.sorted()
   expect links.keys().all(link => places(paths).has(link))
 
   for dataset in datasets {

@@ -31,6 +31,10 @@ pub fn refusal(message: Str) -> CommandResult {
   CommandResult { exit_code: 1, stderr: "oldpaths: {message}\n" }
 }
 
+pub fn in_the_way(path: Str) -> CommandResult {
+  refusal("{path} is in the way, and isn't what was published there")
+}
+
 pub fn repeat_refusal() -> CommandResult {
   refusal(
     "this plan was already applied. To apply it again, change a comment, which makes it a new plan"
@@ -100,16 +104,35 @@ pub fn save_through_links(path: Str, text: Str) {
   })
 }
 
-// The files and links below a folder of the site.
-pub fn listing(folder: Str = "public") -> List<Text> {
+// Anything but a folder. `link_text` is what it holds, if it's a link.
+pub data DiskEntry { path: Text, link_text: Text? }
+
+// What's below a folder of the site, at any depth.
+pub fn entries_in(folder: Str) -> List<DiskEntry> {
   main_host().run_function(() => {
     tree = io.Folder.open_to_read(system.any_path("site/{folder}"))
     tree.walk(enter: _ => true).filter(entry => entry.stat.kind != :folder).map(entry => {
-      if entry.stat.kind != :link { return entry.name }
-      "{entry.name} -> {file_details.link_target_in(tree, entry.name).utf8_lossy()}"
+      path = entry.name
+      if entry.stat.kind != :link { return DiskEntry { path, link_text: none } }
+      DiskEntry { path, link_text: file_details.link_target_in(tree, path).utf8_lossy() }
     })
   })
 }
+
+// The paths of those that aren't links.
+pub fn files_in(folder: Str) -> List<Text> {
+  entries_in(folder).filter(entry => entry.link_text is none).map(entry => entry.path)
+}
+
+// A line for each of them, to compare whole trees by. A link's is as in "a -> b".
+pub fn listing(folder: Str = "public") -> List<Text> {
+  entries_in(folder).map(entry => {
+    if entry.link_text is some(text) { Text("{entry.path} -> {text}") } else { entry.path }
+  })
+}
+
+// Whether any file of the site holds this.
+pub fn is_on_disk(text: Str) -> Bool { files_in("").any(file => read_in_site(file) == text) }
 
 // Changes the tree behind the program's back.
 pub fn by_hand(change: fn(io.Folder) fails io.Error) {

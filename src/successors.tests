@@ -1,6 +1,8 @@
 // Splits, merges and corrections, through the real main on a simulated machine.
 import server/scenarios { remove_file, run_command, write_file }
-import ./scenes { apply, listing, publish, refusal, succeed, try_plan, visit, with_site }
+import ./scenes {
+  apply, in_the_way, listing, publish, refusal, succeed, try_plan, visit, with_site,
+}
 
 const flu_heading = "This dataset has been withdrawn.\n\nDataset: health/flu.csv\n"
   + "Withdrawn: 2027-03-01\nReason: Now kept by region.\n"
@@ -110,8 +112,7 @@ test "a notice that someone has added to isn't discarded" with scenarios {
       each(("listed", "Ask Ann.\n"), ("listed", "See: b\n"), ("plain", "See: new\n"))
     edited = (visit(path) else panic("no notice")) + addition
     write_file("site/public/{path}", edited)
-    expect try_plan("move new newer")
-      == refusal("{path} is in the way, and isn't what was published there")
+    expect try_plan("move new newer") == in_the_way("{path}")
     expect visit(path) == edited
   })
 }
