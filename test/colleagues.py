@@ -8,15 +8,13 @@
 # that colleague. Set REAL_USERS=1 to run the commands as A and B themselves.
 import ctypes
 import itertools
-import multiprocessing
 import os
 import re
 import shutil
 import signal
-import subprocess
-import sys
-import tempfile
 from pathlib import Path
+
+from harness import expect_success, oldpaths, plan, report_skip, run, run_tests, start_site, succeed
 
 REAL_USERS = os.environ.get("REAL_USERS") == "1"
 OFFICE, A, B = 61000, 61001, 61002
@@ -26,11 +24,6 @@ HARD_LINKS_ARE_PROTECTED = Path("/proc/sys/fs/protected_hardlinks").read_text() 
 
 # The system calls that change something on the disk.
 CHANGES = "/^(mkdir|f?chmod|f?chown|f(set|remove)xattr|(sym|un)?link|rename|p?write)"
-
-
-def skip(reason):
-    Path(os.environ["SKIP_FILE"]).write_text(reason)
-    sys.exit(0)
 
 
 def give_up_privileges():
@@ -44,27 +37,18 @@ def hand_over(owner, heir):
             os.lchown(path, heir, -1)
 
 
-def run(user, command, umask=0o022, folder=None):
-    options = dict(umask=umask, cwd=folder, capture_output=True, text=True)
+def run_as(user, command, umask=0o022, folder=None):
     if REAL_USERS:
-        return subprocess.run(command, user=user, group=user, extra_groups=[GROUP], **options)
+        return run(command, folder, umask=umask, user=user, group=user, extra_groups=[GROUP])
 
     hand_over(user, 0)
-    result = subprocess.run(command, preexec_fn=give_up_privileges, **options)
+    result = run(command, folder, umask=umask, preexec_fn=give_up_privileges)
     hand_over(0, user)
     return result
 
 
-def succeed(user, *arguments, umask=0o022):
-    result = run(user, ["./oldpaths", *arguments], umask)
-    assert result.returncode == 0, f"{arguments} gave {result.returncode}: {result.stderr}"
-    return result
-
-
-def plan(text):
-    """The arguments that apply it."""
-    Path("plan").write_text(text + "\n")
-    return "apply", "site", "plan"
+def succeed_as(user, *arguments, umask=0o022):
+    return expect_success(run_as(user, oldpaths(*arguments), umask))
 
 
 def give(path, owner, mode):
@@ -74,15 +58,9 @@ def give(path, owner, mode):
 
 def start(*datasets, mode=0o664):
     """A shared site with A's datasets, each of which holds its own first path."""
-    shutil.rmtree("site", ignore_errors=True)
+    start_site(*datasets)
     for dataset in datasets:
-        file = Path("site/public", dataset)
-        file.parent.mkdir(parents=True, exist_ok=True)
-        file.write_text(dataset)
-        give(file, A, mode)
-
-    for command in ["init", "publish"]:
-        subprocess.run(["./oldpaths", command, "site"], check=True, stdout=subprocess.DEVNULL)
+        give(f"site/public/{dataset}", A, mode)
     for folder in Path("site").glob("**/"):
         give(folder, OFFICE, 0o2775)
     give("site/oldpaths/register.json", OFFICE, 0o664)
@@ -106,8 +84,8 @@ def kills(set_up, plan_text, umask=0o022):
 
     def trace(*options):
         set_up()
-        command = ["strace", "-e", f"trace={CHANGES}", *options, "./oldpaths", *plan(plan_text)]
-        return run(A, command, umask)
+        command = ["strace", "-e", f"trace={CHANGES}", *options, *oldpaths(*plan(plan_text))]
+        return run_as(A, command, umask)
 
     whole = trace()
     assert whole.returncode == 0 and "pending.json" in whole.stderr, whole.stderr
@@ -120,8 +98,8 @@ def kills(set_up, plan_text, umask=0o022):
 
 def test_both_can_withdraw():
     start("h/a", "h/b")
-    succeed(A, *plan("withdraw h/a names"))
-    succeed(B, *plan("withdraw h/b names"))
+    succeed_as(A, *plan("withdraw h/a names"))
+    succeed_as(B, *plan("withdraw h/b names"))
     assert visit("h/b").endswith("Reason: names\n")
     assert Path("site/oldpaths/withdrawn/h/b").read_text() == "h/b"
 
@@ -129,8 +107,8 @@ def test_both_can_withdraw():
 def test_a_killed_move_can_be_finished():
     for left in ["oldpaths/staging/arrivals/g/1", "oldpaths/pending.json"]:
         next(_ for _ in kills(lambda: start("h/1"), "move h g") if Path("site", left).exists())
-        succeed(B, "repair", "site")
-        succeed(B, *plan("move h g"))
+        succeed_as(B, "repair", "site")
+        succeed_as(B, *plan("move h g"))
         assert visit("h/1") == visit("g/1") == "h/1" and records() == ["register.json"]
 
 
@@ -139,14 +117,14 @@ def test_a_failed_move_can_be_cleared_away():
     give("site/public/locked", OFFICE, 0o2755)
     give("site/public/h/1", B, 0o644)
     for failing in ["move locked g"] + ["move h g"] * HARD_LINKS_ARE_PROTECTED:
-        assert run(A, ["./oldpaths", *plan(failing)]).returncode == 3
-        succeed(B, "repair", "site")
+        assert run_as(A, oldpaths(*plan(failing))).returncode == 3
+        succeed_as(B, "repair", "site")
         assert records() == ["register.json"]
 
 
 def start_with_history():
     start("h/a", "h/s/b", "h/s/c")
-    succeed(B, *plan("move h/s old"), umask=0o077)
+    succeed_as(B, *plan("move h/s old"), umask=0o077)
 
 
 def test_a_colleague_carries_on_from_any_kill():
@@ -155,9 +133,9 @@ def test_a_colleague_carries_on_from_any_kill():
         for _ in kills(start_with_history, plan_text, umask):
             assert visit("h/s/c") == visit("old/c") == "h/s/c"
             if command == "repair":
-                succeed(B, "repair", "site")
-            succeed(B, *plan(plan_text), umask=umask)
-            succeed(A, "audit", "site")
+                succeed_as(B, "repair", "site")
+            succeed_as(B, *plan(plan_text), umask=umask)
+            succeed_as(A, "audit", "site")
             assert visit("k/l/c") == "h/s/c" and visit("h/s/b").endswith("Reason: names\n")
             assert Path("site/oldpaths/withdrawn/old/b").read_text() == "h/s/b"
             assert records() == ["register.json", "withdrawn"]
@@ -174,9 +152,9 @@ def start_with_upload():
 
 def test_a_colleague_finishes_any_rescue():
     for _ in kills(start_with_upload, "# Nothing moves.", umask=0o077):
-        succeed(B, "repair", "site")
+        succeed_as(B, "repair", "site")
         [rescued] = Path("site/oldpaths/rescued").glob("*/h/new/draft")
-        assert run(B, ["cat", rescued]).stdout == "precious"
+        assert run_as(B, ["cat", rescued]).stdout == "precious"
         assert records() == ["register.json", "rescued"]
 
 
@@ -192,7 +170,7 @@ def test_what_a_colleague_may_not_read_does_not_stop_them():
     file, folder = "public/draft", "oldpaths/withdrawn"
     for secrets in [[file], [folder], [file, folder]]:
         for _ in kills(lambda: start_with_secrets(secrets), "move h g"):
-            succeed(B, *plan("move h g"))
+            succeed_as(B, *plan("move h g"))
             assert visit("g/1") == "h/1" and records() == ["register.json", "withdrawn"]
 
 
@@ -205,14 +183,14 @@ def test_a_move_that_only_one_colleague_could_make_holds_up_nothing_else():
     for _ in kills(start_with_own_folder, "move mine ours"):
         # Only A can take a decided change any further in a folder that only A can write.
         if "pending.json" in records() and not os.path.islink("site/public/mine"):
-            refused = run(B, ["./oldpaths", "repair", "site"])
+            refused = run_as(B, oldpaths("repair", "site"))
             assert refused.returncode == 3
             assert refused.stderr.endswith("oldpaths: site/public/mine: access is denied\n")
         else:
-            succeed(B, *plan("move h g"))
-            succeed(B, "audit", "site")
+            succeed_as(B, *plan("move h g"))
+            succeed_as(B, "audit", "site")
 
-        succeed(A, "repair", "site")
+        succeed_as(A, "repair", "site")
         assert visit("mine/1") == "mine/1" and records() == ["register.json"]
 
 
@@ -222,10 +200,10 @@ def test_an_earlier_versions_leftovers_are_set_aside_and_no_file_is_lost():
     for folder in Path("site/oldpaths").glob("*/**/"):
         give(folder, A, 0o2755)
 
-    warnings = succeed(B, *plan("move h g")).stderr
+    warnings = succeed_as(B, *plan("move h g")).stderr
     assert all(f"oldpaths/{place}.set-aside-1" in warnings for place in ["staging", "exchange"])
-    assert succeed(B, "repair", "site").stderr == ""
-    assert "oldpaths/rescued/1/h/new/draft" in succeed(A, "repair", "site").stderr
+    assert succeed_as(B, "repair", "site").stderr == ""
+    assert "oldpaths/rescued/1/h/new/draft" in succeed_as(A, "repair", "site").stderr
     assert Path("site/oldpaths/rescued/1/h/new/draft").read_text() == "precious"
     assert records() == ["register.json", "rescued"]
 
@@ -234,10 +212,10 @@ def test_leftovers_are_not_set_aside_from_inside_them():
     start_with_upload()
     give("site/oldpaths/exchange/links/h/new", A, 0o2755)
     top = os.getcwd()
-    command = [f"{top}/oldpaths", "repair", f"{top}/site"]
-    refused = run(B, command, folder="site/oldpaths/exchange/links/h")
+    command = oldpaths("repair", f"{top}/site")
+    refused = run_as(B, command, folder="site/oldpaths/exchange/links/h")
     assert refused.returncode == 1 and refused.stderr.endswith("Run it from another folder\n")
-    assert "set aside" in succeed(B, "repair", "site").stderr
+    assert "set aside" in succeed_as(B, "repair", "site").stderr
 
 
 def test_a_working_folder_that_may_not_be_entered_stops_nothing():
@@ -246,7 +224,7 @@ def test_a_working_folder_that_may_not_be_entered_stops_nothing():
     give("private", OFFICE, 0o700)
     plan("move h g")
     top = os.getcwd()
-    result = run(B, [f"{top}/oldpaths", "apply", f"{top}/site", f"{top}/plan"], folder="private")
+    result = run_as(B, oldpaths("apply", f"{top}/site", f"{top}/plan"), folder="private")
     assert (result.returncode, result.stderr) == (0, ""), result.stderr
 
 
@@ -255,7 +233,7 @@ def test_a_dataset_that_can_not_be_linked_is_named():
         return
 
     start("h/1", mode=0o644)
-    refused = run(B, ["./oldpaths", *plan("move h g")])
+    refused = run_as(B, oldpaths(*plan("move h g")))
     assert (refused.returncode, refused.stderr) == (3, complaint_about("h/1")), refused.stderr
 
 
@@ -274,15 +252,15 @@ def test_any_plan_names_the_dataset_that_stops_it_and_the_advice_works():
         start_with_history()
         give("site/public/old/c", A, mode)
         before = tree_and_register()
-        refused = run(B, ["./oldpaths", *plan(plan_text)])
+        refused = run_as(B, oldpaths(*plan(plan_text)))
         assert (refused.returncode, refused.stderr) == (3, complaint_about("old/c")), refused.stderr
         assert tree_and_register() == before
 
         # A dry run doesn't try permissions, and the plan doesn't count as applied.
-        assert "dry run: " in succeed(B, *plan(plan_text), "--dry-run").stdout
+        assert "dry run: " in succeed_as(B, *plan(plan_text), "--dry-run").stdout
         give("site/public/old/c", *mend)
-        assert "applied: " in succeed(B, *plan(plan_text)).stdout
-        succeed(B, "audit", "site")
+        assert "applied: " in succeed_as(B, *plan(plan_text)).stdout
+        succeed_as(B, "audit", "site")
 
 
 def test_a_replaced_dataset_that_can_not_be_read_is_named():
@@ -291,19 +269,19 @@ def test_a_replaced_dataset_that_can_not_be_read_is_named():
 
     start("h/1", "h/2", mode=0o600)
     Path("site/public/h/1").write_text("It's longer than its notice.\n" * 100)
-    refused = run(B, ["./oldpaths", *plan("replace h/1 why with h/2")])
+    refused = run_as(B, oldpaths(*plan("replace h/1 why with h/2")))
     assert (refused.returncode, refused.stderr) == (3, complaint_about("h/1")), refused.stderr
 
 
 def start_with_list():
     start("old/1", "new/1")
-    succeed(A, *plan("replace old why with new"), umask=0o077)
+    succeed_as(A, *plan("replace old why with new"), umask=0o077)
 
 
 def test_a_colleague_finishes_any_update_of_a_list():
     for _ in kills(start_with_list, "move new newer", umask=0o077):
         assert visit(visit("old/1").split("See: ")[1].strip()) == "new/1"
-        succeed(B, *plan("move new newer"))
+        succeed_as(B, *plan("move new newer"))
         assert visit("old/1").endswith("why\nSee: newer/1\n")
         assert records() == ["register.json", "withdrawn"]
 
@@ -312,7 +290,7 @@ def test_a_notice_that_can_not_be_rewritten_stops_the_plan_before_it_begins():
     start_with_list()
     give("site/public/old", A, 0o2755)
     before = tree_and_register()
-    refused = run(B, ["./oldpaths", *plan("move new newer")])
+    refused = run_as(B, oldpaths(*plan("move new newer")))
     assert refused.returncode == 3
     assert refused.stderr == "oldpaths: site/public/old: access is denied\n"
     assert tree_and_register() == before and "pending.json" not in records()
@@ -336,13 +314,13 @@ def test_a_sticky_folder_stops_a_plan_before_it_begins():
         start("h/a", "k/b")
         give(f"site/public/{folder}", A, 0o3775)
         before = whole_site()
-        refused = run(B, ["./oldpaths", *plan(text)])
+        refused = run_as(B, oldpaths(*plan(text)))
         assert refused.returncode == 3
         assert refused.stderr == complaint_about_sticky(f"public/{named}"), refused.stderr
         assert whole_site() == before
 
-        succeed(B, *plan("withdraw k/b names"))
-        succeed(A, *plan(text))
+        succeed_as(B, *plan("withdraw k/b names"))
+        succeed_as(A, *plan(text))
 
 
 def check_sticky_folder(folder):
@@ -361,7 +339,7 @@ def check_sticky_folder(folder):
 
         def set_up():
             start("h/a", "h/s/b", "h/notice", "h/d", "k/c")
-            succeed(A, *plan("replace h/notice why with k/c\nmove h/d old/d"))
+            succeed_as(A, *plan("replace h/notice why with k/c\nmove h/d old/d"))
             Path("site/public/h/Thumbs.db").touch()
             for entry in sticky.iterdir():
                 os.lchown(entry, owner, GROUP)
@@ -370,8 +348,7 @@ def check_sticky_folder(folder):
 
         # Root may, and so shows what the plan replaces.
         before = set_up()
-        as_root = subprocess.run(["./oldpaths", *plan(text)], capture_output=True, text=True)
-        assert as_root.returncode == 0, as_root.stderr
+        as_root = succeed(*plan(text))
         after = whole_site()
         replaced = [
             path.relative_to("site")
@@ -380,14 +357,14 @@ def check_sticky_folder(folder):
         ]
 
         before = set_up()
-        result = run(B, ["./oldpaths", *plan(text)])
+        result = run_as(B, oldpaths(*plan(text)))
         case = f"{text} in {folder}, owned by {folder_owner} and {owner}: {result.stderr}"
         if replaced and B not in [folder_owner, owner]:
             assert result.returncode == 3 and whole_site() == before, case
             assert result.stderr in map(complaint_about_sticky, replaced), case
         else:
             assert (result.returncode, result.stdout) == (0, as_root.stdout), case
-        succeed(B, "audit", "site")
+        succeed_as(B, "audit", "site")
 
 
 def test_no_sticky_folder_in_the_tree_leaves_a_plan_half_done():
@@ -404,7 +381,7 @@ def test_a_file_that_a_sticky_folder_keeps_from_being_rescued_leaves_no_empty_re
     start_with_upload()
     give("site/oldpaths/exchange/links/h/new/draft", A, 0o664)
     give("site/oldpaths/exchange/links/h/new", A, 0o3775)
-    succeed(B, "repair", "site")
+    succeed_as(B, "repair", "site")
     assert records() == ["exchange.set-aside-1", "register.json"]
 
 
@@ -416,25 +393,14 @@ def test_an_owner_outside_the_sites_group_keeps_the_tree_in_that_group():
             os.chown(path, A, web_server)
             os.chmod(path, mode if path.is_dir() else 0o640)
 
-        succeed(A, *plan("withdraw h/2 why\nmove h g"))
+        succeed_as(A, *plan("withdraw h/2 why\nmove h g"))
         for path in ["public/g", "oldpaths/register.json", "oldpaths/withdrawn/h"]:
             assert os.stat(f"site/{path}").st_gid == web_server, f"{path} has another group"
 
 
-def run_in_new_folder(test):
-    with tempfile.TemporaryDirectory() as folder:
-        os.chmod(folder, 0o755)
-        shutil.copy(os.environ["PROGRAM"], f"{folder}/oldpaths")
-        os.chdir(folder)
-        test()
-
-
 if os.geteuid() != 0:
-    skip("only root can give files to other users")
-if not shutil.which("strace"):
-    skip("strace is needed, to kill a run at a chosen point")
-
-os.umask(0o022)
-tests = [test for name, test in globals().items() if name.startswith("test_")]
-with multiprocessing.get_context("fork").Pool() as pool:
-    pool.map(run_in_new_folder, tests, chunksize=1)
+    report_skip("only root can give files to other users")
+elif not shutil.which("strace"):
+    report_skip("strace is needed, to kill a run at a chosen point")
+else:
+    run_tests(globals())

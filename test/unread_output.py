@@ -1,28 +1,17 @@
 #!/usr/bin/env python3
-# Runs each command of the built program, $PROGRAM, with output that nobody reads for a while. It
-# starts in an empty folder.
+# Runs each command of the built program, $PROGRAM, with output that nobody reads for a while.
 import fcntl
 import os
-import shutil
 import subprocess
 import time
 from pathlib import Path
 
-PROGRAM = os.environ["PROGRAM"]
-
-
-def save(path, text):
-    Path(path).parent.mkdir(parents=True, exist_ok=True)
-    Path(path).write_text(text)
+from harness import oldpaths, run_tests, save, start_site
 
 
 def start(files):
     """Long names make each command's output larger than any buffer."""
-    shutil.rmtree("site", ignore_errors=True)
-    for number in range(400):
-        save(f"site/public/a/{number:0200}", "first")
-    for command in ["init", "publish"]:
-        subprocess.run([PROGRAM, command, "site"], check=True, stdout=subprocess.DEVNULL)
+    start_site(*[f"a/{number:0200}" for number in range(400)])
     for number in range(400 if files else 0):
         save(f"site/{files}/{number:0200}", "second")
 
@@ -51,7 +40,7 @@ def is_waiting_without_the_lock(run):
 
 def check(command, files=None):
     """`files` is a folder of the site that's filled first."""
-    arguments = [PROGRAM, *command.split()]
+    arguments = oldpaths(*command.split())
     start(files)
     prompt = subprocess.run(arguments, stdout=subprocess.PIPE, stderr=subprocess.STDOUT)
 
@@ -70,15 +59,19 @@ def check(command, files=None):
     assert times_seen == 3, f"{command} kept the site locked while it waited for its reader"
 
 
-save("plan", "withdraw a why\n")
-check("init site")
-check("publish site", "public/b")
-check("revise site a", "public/a")
-check("apply site plan")
-check("apply site plan --dry-run")
-check("apply site plan", "oldpaths/withdrawn/a")
-check("repair site", "oldpaths/exchange/links/drafts")
-check("audit site", "public/a")
-check("audit site", "public/drafts")
-check("list site")
-check(f"where site a/{0:0200}")
+def test_no_command_keeps_the_site_locked_while_it_waits_for_its_reader():
+    save("plan", "withdraw a why\n")
+    check("init site")
+    check("publish site", "public/b")
+    check("revise site a", "public/a")
+    check("apply site plan")
+    check("apply site plan --dry-run")
+    check("apply site plan", "oldpaths/withdrawn/a")
+    check("repair site", "oldpaths/exchange/links/drafts")
+    check("audit site", "public/a")
+    check("audit site", "public/drafts")
+    check("list site")
+    check(f"where site a/{0:0200}")
+
+
+run_tests(globals())
