@@ -1,81 +1,91 @@
 #!/usr/bin/env python3
 # Moves and makes folders that have ACLs. The simulated disk has none, so this runs the built
-# program, $PROGRAM, on a real one. It starts in an empty folder.
+# program, $PROGRAM, on a real one.
 import itertools
 import os
 import struct
-import subprocess
+
+from harness import plan, run_tests, save, start_site, succeed
 
 ACCESS, DEFAULT = "system.posix_acl_access", "system.posix_acl_default"
+WEB_SERVER = 33
 
 
-def acl_for(user):
-    """An ACL as Linux stores it, in which `user` may read."""
-    entries = [(0x01, 7, -1), (0x02, 5, user), (0x04, 5, -1), (0x10, 5, -1), (0x20, 0, -1)]
+def acl(user, their_rights, others_rights):
+    """An ACL as Linux stores it."""
+    entries = [
+        (0x01, 7, -1),
+        (0x02, their_rights, user),
+        (0x04, 5, -1),
+        (0x10, 5, -1),
+        (0x20, others_rights, -1),
+    ]
     return struct.pack("<I", 2) + b"".join(struct.pack("<HHi", *entry) for entry in entries)
 
 
-def oldpaths(*arguments):
-    subprocess.run([os.environ["PROGRAM"], *arguments], check=True, stdout=subprocess.DEVNULL)
+def acl_for(user):
+    """An ACL in which `user` may read."""
+    return acl(user, their_rights=5, others_rights=0)
 
 
-def start(site):
-    os.makedirs(f"{site}/public/a/s")
-    open(f"{site}/public/a/s/x", "w").close()
-    oldpaths("init", site)
-    oldpaths("publish", site)
+def acl_against(user):
+    """An ACL that shuts `user` out, and nobody else."""
+    return acl(user, their_rights=0, others_rights=5)
 
 
-with open("plan", "w") as plan:
-    plan.write("move a b\n")
-
-# The web server, user 33, can read what's saved in the folder after it has moved.
-start("site")
-os.setxattr("site/public/a", DEFAULT, acl_for(33))
-oldpaths("apply", "site", "plan")
-open("site/public/b/new", "w").close()
-assert ACCESS in os.listxattr("site/public/b/new"), "the new file has no ACL"
-
-
-def permissions(folder):
-    stat = os.stat(folder)
-    acls = {name: os.getxattr(folder, name) for name in os.listxattr(folder) if "acl" in name}
+def permissions(path):
+    stat = os.stat(path)
+    acls = {name: os.getxattr(path, name) for name in os.listxattr(path) if "acl" in name}
     return stat.st_mode, stat.st_uid, stat.st_gid, acls
 
 
-# Whichever ACLs there are, a moved folder has the ones that it had, and gains none from the folder
-# above it or from the place where it's staged.
-places = [("oldpaths", DEFAULT), *itertools.product(["public/a", "public/a/s"], [ACCESS, DEFAULT])]
-for number, chosen in enumerate(itertools.product([False, True], repeat=len(places))):
-    site = f"site-{number}"
-    start(site)
-    given = list(itertools.compress(places, chosen))
-    for user, (folder, name) in enumerate(given, start=1000):
-        os.setxattr(f"{site}/{folder}", name, acl_for(user))
-
-    before = [permissions(f"{site}/public/{folder}") for folder in ["a", "a/s"]]
-    oldpaths("apply", site, "plan")
-    after = [permissions(f"{site}/public/{folder}") for folder in ["b", "b/s"]]
-    assert after == before, f"with {given}: {before} became {after}"
+def subsets(items):
+    choices = itertools.product([False, True], repeat=len(items))
+    return [list(itertools.compress(items, chosen)) for chosen in choices]
 
 
-def folders_below(top):
-    return [folder for folder, _, _ in os.walk(top)][1:]
+def start(umask=0o022):
+    """Every site starts out the same, and `umask` holds for what's then done to it."""
+    os.umask(0o022)
+    start_site("a/s/x")
+    os.umask(umask)
 
 
-def withdraw_and_rescue(site, name):
+def test_the_web_server_can_read_what_is_saved_in_a_folder_after_it_has_moved():
+    start()
+    os.setxattr("site/public/a", DEFAULT, acl_for(WEB_SERVER))
+    succeed(*plan("move a b"))
+    save("site/public/b/new", "")
+    assert ACCESS in os.listxattr("site/public/b/new"), "the new file has no ACL"
+
+
+def test_a_moved_folder_has_just_the_acls_that_it_had():
+    """It gains none from the folder above it, or from the place where it's staged."""
+    in_tree = itertools.product(["public/a", "public/a/s"], [ACCESS, DEFAULT])
+    for given in subsets([("oldpaths", DEFAULT), *in_tree]):
+        start()
+        for user, (folder, name) in enumerate(given, start=1000):
+            os.setxattr(f"site/{folder}", name, acl_for(user))
+
+        before = [permissions(f"site/public/{folder}") for folder in ["a", "a/s"]]
+        succeed(*plan("move a b"))
+        after = [permissions(f"site/public/{folder}") for folder in ["b", "b/s"]]
+        assert after == before, f"with {given}: {before} became {after}"
+
+
+def own_folders():
+    return [folder for folder, _, _ in os.walk("site/oldpaths")][1:]
+
+
+def withdraw_and_rescue(name):
     """Returns the folders that this makes below oldpaths/."""
-    before = folders_below(f"{site}/oldpaths")
-    os.makedirs(f"{site}/public/{name}/s")
-    open(f"{site}/public/{name}/s/x", "w").close()
-    oldpaths("publish", site)
+    before = own_folders()
+    save(f"site/public/{name}/s/x", "")
+    succeed("publish", "site")
 
-    os.makedirs(f"{site}/oldpaths/exchange/links/{name}/s")
-    open(f"{site}/oldpaths/exchange/links/{name}/s/draft", "w").close()
-    with open("plan", "w") as plan:
-        plan.write(f"withdraw {name} why\n")
-    oldpaths("apply", site, "plan")
-    return [folder for folder in folders_below(f"{site}/oldpaths") if folder not in before]
+    save(f"site/oldpaths/exchange/links/{name}/s/draft", "")
+    succeed(*plan(f"withdraw {name} why"))
+    return [folder for folder in own_folders() if folder not in before]
 
 
 def set_permissions(folder, mode, group, acls):
@@ -85,38 +95,24 @@ def set_permissions(folder, mode, group, acls):
     os.chmod(folder, mode)
 
 
-# Whatever the umask, a folder that the program makes for itself is like the one that it's in. One
-# that's there already stays as the office has set it.
-groups = [1, 2] if os.geteuid() == 0 else [os.getgid()] * 2
-acl_choices = [[], [ACCESS], [DEFAULT], [ACCESS, DEFAULT]]
-choices = itertools.product([0o000, 0o022, 0o077], [0o2775, 0o770], acl_choices, acl_choices)
-for number, (umask, mode, acls, later_acls) in enumerate(choices):
-    site = f"own-{number}"
-    start(site)
-    os.umask(umask)
-    set_permissions(f"{site}/oldpaths", mode, groups[0], acls)
-    kept = [f"{site}/oldpaths/{folder}" for folder in ["withdrawn", "rescued"]]
-    for name in ["b", "c"]:
-        before = {folder: permissions(folder) for folder in folders_below(f"{site}/oldpaths")}
-        made = withdraw_and_rescue(site, name)
-        assert len(made) >= 5 and all(permissions(folder) == was for folder, was in before.items())
-        for folder in made:
-            got, wanted = permissions(folder), permissions(os.path.dirname(folder))
-            assert got == wanted, f"with umask {umask:03o}, {folder} has {got}, not {wanted}"
-        for folder in kept:
-            set_permissions(folder, 0o750, groups[1], later_acls)
-
-
-def acl_against(user):
-    """An ACL that shuts `user` out, and nobody else."""
-    entries = [(0x01, 7, -1), (0x02, 0, user), (0x04, 5, -1), (0x10, 5, -1), (0x20, 5, -1)]
-    return struct.pack("<I", 2) + b"".join(struct.pack("<HHi", *entry) for entry in entries)
-
-
-def apply(site, text):
-    with open("plan", "w") as plan:
-        plan.write(text)
-    oldpaths("apply", site, "plan")
+def test_a_folder_that_the_program_makes_for_itself_is_like_the_one_that_it_is_in():
+    """That's so whatever the umask. One that's there already stays as the office has set it."""
+    groups = [1, 2] if os.geteuid() == 0 else [os.getgid()] * 2
+    acl_choices = subsets([ACCESS, DEFAULT])
+    choices = itertools.product([0o000, 0o022, 0o077], [0o2775, 0o770], acl_choices, acl_choices)
+    for umask, mode, acls, later_acls in choices:
+        start(umask)
+        set_permissions("site/oldpaths", mode, groups[0], acls)
+        for name in ["b", "c"]:
+            before = {folder: permissions(folder) for folder in own_folders()}
+            made = withdraw_and_rescue(name)
+            assert len(made) >= 5
+            assert all(permissions(folder) == was for folder, was in before.items())
+            for folder in made:
+                got, wanted = permissions(folder), permissions(os.path.dirname(folder))
+                assert got == wanted, f"with umask {umask:03o}, {folder} has {got}, not {wanted}"
+            for folder in ["withdrawn", "rescued"]:
+                set_permissions(f"site/oldpaths/{folder}", 0o750, groups[1], later_acls)
 
 
 def is_open_to_all(file):
@@ -124,38 +120,36 @@ def is_open_to_all(file):
     return mode & 0o777 == 0o644 and not acls
 
 
-# The web server is shut out of oldpaths/. It can read a notice, but still not the withdrawn file.
-os.umask(0o022)
-start("closed")
-for name in [ACCESS, DEFAULT]:
-    os.setxattr("closed/oldpaths", name, acl_against(33))
-apply("closed", "withdraw a/s/x names\n")
-assert is_open_to_all("closed/public/a/s/x"), "the notice has the ACL of oldpaths/"
-assert os.getxattr("closed/oldpaths/withdrawn/a/s", ACCESS) == acl_against(33)
+def test_a_web_server_that_is_shut_out_of_oldpaths_can_read_a_notice_but_not_the_withdrawn_file():
+    start()
+    for name in [ACCESS, DEFAULT]:
+        os.setxattr("site/oldpaths", name, acl_against(WEB_SERVER))
+    succeed(*plan("withdraw a/s/x names"))
+    assert is_open_to_all("site/public/a/s/x"), "the notice has the ACL of oldpaths/"
+    assert os.getxattr("site/oldpaths/withdrawn/a/s", ACCESS) == acl_against(WEB_SERVER)
 
 
-# However a notice comes to be written, and whichever folders shut the web server out, anyone can
-# read it. No dataset's own file gains or loses an ACL, in the tree or once it's put away.
-places = list(itertools.product(["oldpaths", "public/a"], [ACCESS, DEFAULT]))
-choices = itertools.product([0o000, 0o077], *[[False, True]] * len(places))
-for number, (umask, *chosen) in enumerate(choices):
-    site = f"notices-{number}"
-    start(site)
-    for name in ["old", "new"]:
-        open(f"{site}/public/a/{name}", "w").close()
-        os.setxattr(f"{site}/public/a/{name}", ACCESS, acl_against(34))
-    oldpaths("publish", site)
-    given = list(itertools.compress(places, chosen))
-    for folder, name in given:
-        os.setxattr(f"{site}/{folder}", name, acl_against(33))
+def test_anyone_can_read_any_notice_whichever_folders_shut_the_web_server_out():
+    """And no dataset's own file gains or loses an ACL, in the tree or once it's put away."""
+    places = list(itertools.product(["oldpaths", "public/a"], [ACCESS, DEFAULT]))
+    for umask, given in itertools.product([0o000, 0o077], subsets(places)):
+        start()
+        for name in ["old", "new"]:
+            save(f"site/public/a/{name}", "")
+            os.setxattr(f"site/public/a/{name}", ACCESS, acl_against(34))
+        succeed("publish", "site")
+        for folder, name in given:
+            os.setxattr(f"site/{folder}", name, acl_against(WEB_SERVER))
 
-    before = permissions(f"{site}/public/a/old")
-    os.umask(umask)
-    for text in ["replace a/old why with a/new", "move a/new new", "move a b", "# Restore it."]:
-        if text.startswith("#"):
-            os.remove(f"{site}/public/b/old")
-        apply(site, text)
-        assert is_open_to_all(f"{site}/public/a/old"), f"with {given}, after {text}"
-        for file in ["oldpaths/withdrawn/a/old", "public/a/new"]:
-            assert permissions(f"{site}/{file}") == before, f"with {given}, {file} has changed"
-    os.umask(0o022)
+        before = permissions("site/public/a/old")
+        os.umask(umask)
+        for text in ["replace a/old why with a/new", "move a/new new", "move a b", "# Restore it."]:
+            if text.startswith("#"):
+                os.remove("site/public/b/old")
+            succeed(*plan(text))
+            assert is_open_to_all("site/public/a/old"), f"with {given}, after {text}"
+            for file in ["oldpaths/withdrawn/a/old", "public/a/new"]:
+                assert permissions(f"site/{file}") == before, f"with {given}, {file} has changed"
+
+
+run_tests(globals())
