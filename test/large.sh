@@ -2,6 +2,7 @@
 # Reorganizes a large tree, and kills the program on the way. FOLDERS sets the size, with 100
 # datasets and some litter in each.
 set -eu
+. "$(dirname "$0")/harness.sh"
 folders=${FOLDERS:-200}
 datasets=$((folders * 100))
 
@@ -24,11 +25,7 @@ old_paths_work
 
 # Every dataset gets a line of its own, and no folder stays together.
 sed 's|\(.*\)/\(.*\)|move new/\1/\2 by-number/\2/\1|' paths > plan
-"$PROGRAM" apply site plan > /dev/null &
-run=$!
-while [ ! -d site/oldpaths/exchange ] && kill -0 "$run" 2> /dev/null; do sleep 0.01; done
-kill -KILL "$run" 2> /dev/null || true
-wait "$run" || true
+kill_plan
 old_paths_work
 
 "$PROGRAM" apply site plan > /dev/null

@@ -1,8 +1,8 @@
 #!/bin/sh
 # Pipes one command's long output into others on the same site. It starts in an empty folder.
 set -eu
+. "$(dirname "$0")/harness.sh"
 
-same() { [ "$1" = "$2" ] || { echo "expected '$2', but got '$1'"; exit 1; }; }
 fill() { for n in $(seq -f %04g "$1"); do echo "$2" > "site/public/health/weekly-report-$n.csv"; done; }
 
 # A command that waits for the lock for this long is stuck, and ends the loop.

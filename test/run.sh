@@ -1,8 +1,8 @@
 #!/bin/sh
 # Runs the built program, $PROGRAM, on a real file system. It starts in an empty folder.
 set -eu
+. "$(dirname "$0")/harness.sh"
 
-same() { [ "$1" = "$2" ] || { echo "expected '$2', but got '$1'"; exit 1; }; }
 apply() { printf '%s\n' "$@" > plan && "$PROGRAM" apply site plan > /dev/null; }
 links() { (cd site/public && find . -type l -printf '%P -> %l\n' | LC_ALL=C sort | paste -sd ,); }
 

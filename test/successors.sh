@@ -2,10 +2,10 @@
 # Large splits and merges on a real file system, with a kill on the way. FILES sets how many
 # datasets each folder has, and EDITIONS how long the chain is.
 set -eu
+. "$(dirname "$0")/harness.sh"
 files=${FILES:-500}
 editions=${EDITIONS:-10000}
 
-same() { [ "$1" = "$2" ] || { echo "expected '$2', but got '$1'"; exit 1; }; }
 list_in() { tail -n +6 "site/public/$1"; }
 listed_paths_work() { list_in "$1" | sed 's/^See: //' | (cd site/public && xargs cat) > /dev/null; }
 
@@ -27,11 +27,7 @@ printf 'replace first why with second\nreplace second why with third\n' > plan
 same "$(list_in first/1)" "$(seq -f 'See: third/%g' "$files" | LC_ALL=C sort)"
 
 echo 'move third last' > plan
-"$PROGRAM" apply site plan > /dev/null &
-run=$!
-while [ ! -d site/oldpaths/exchange ] && kill -0 "$run" 2> /dev/null; do sleep 0.01; done
-kill -KILL "$run" 2> /dev/null || true
-wait "$run" || true
+kill_plan
 listed_paths_work first/1
 listed_paths_work "second/$files"
 
