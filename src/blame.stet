@@ -1,9 +1,11 @@
 // Says which file a refusal is about. The work tells a dataset by where it is, which is enough to
 // stop, but whoever is told that a file is a stranger's will remove it. So that goes by contents.
 import io
+import ./change { Change }
 import ./contents { Match }
 import ./places
-import ./work { Change, FileId, Obstacle, Survey }
+import ./survey { FileId, Survey }
+import ./work { Obstacle }
 
 // A file at one of a dataset's places. `path` is as the user is shown it.
 data Suspect { path: Text, file: FileId, contents: Match }

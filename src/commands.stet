@@ -2,6 +2,7 @@ import io
 import system
 import time
 import ./audit
+import ./change { Change }
 import ./contents
 import ./litter
 import ./notices
@@ -11,7 +12,7 @@ import ./plan
 import ./register { Register }
 import ./site { Refused, refused }
 import ./tree_paths
-import ./work { Change, Work }
+import ./work { Work }
 
 pub fn init(path: Path) {
   site.create(path)

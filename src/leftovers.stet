@@ -1,6 +1,7 @@
 // Clears away what a change has left outside the tree.
 import file_details
 import io
+import ./change { Change }
 import ./contents
 import ./folders
 import ./litter
@@ -8,7 +9,6 @@ import ./output { Output }
 import ./places
 import ./register { Register }
 import ./tree_paths
-import ./work { Change }
 import ./working_folder { Underfoot }
 
 // `made` is the change that this run has just made, if any.

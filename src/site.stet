@@ -1,13 +1,14 @@
 // A site is a folder that holds the published tree and, beside it, what mustn't be served.
 import io
 import ./blame
+import ./change { Change }
 import ./leftovers
 import ./output { Output }
 import ./places
 import ./register { Register }
 import ./staging
-import ./survey
-import ./work { Change, Survey, Work }
+import ./survey { Survey }
+import ./work { Work }
 
 // The command can't be done, for reasons that its user can mend.
 pub data Refused { reasons: List<Text> }

@@ -5,8 +5,9 @@ import io
 import ./acls
 import ./folders
 import ./places
+import ./survey { Survey }
 import ./tree_paths { parent }
-import ./work { Survey, Work }
+import ./work { Work }
 
 // Each round is staged in a folder of its own, at the paths that it will have. A notice's list
 // points to datasets as a link does, so a rewritten notice goes in with the links.

@@ -2,12 +2,27 @@
 import file_details
 import io
 import system
+import ./change { Change }
 import ./contents
 import ./notices { Notice }
 import ./places
 import ./register { Register }
-import ./work { Change, FileId, Found, Survey }
 import ./working_folder
+
+pub data FileId { device: Int, inode: Int }
+
+// `notice` is a file that holds the notice of the dataset whose path it's at, and
+// `outdated_notice` is the same with another list.
+pub type Found = folder | file(FileId) | notice | outdated_notice | link(text: Text) | special
+
+// What's on the disk. `archived` has the datasets that this change withdraws and has put away.
+pub data Survey {
+  tree: Map<Text, Found>,
+  archived: Map<Size, FileId> = Map(),
+  working_folder: Text? = none,  // where this run is, if that's below the top of the tree
+}
+
+pub fn Survey.is_folder(self, path: Str) -> Bool { path.is_empty() or @tree.get(path) == :folder }
 
 pub fn of(top: io.Folder, change: Change) -> Survey {
   tree = top.subfolder(places.public)

@@ -12,28 +12,14 @@
 // Within a round the order doesn't matter, and a later run can pick up from any point.
 part work_proofs
 
+import ./change { Change }
 import ./layout
 import ./litter
 import ./notices { Notice }
 import ./register { Register, is_never_nested }
+import ./survey { FileId, Found, Survey }
 import ./tree_paths { folders_above, is_below, is_covered, is_inside, is_within, parent }
 import ./working_folder { Underfoot }
-
-pub data FileId { device: Int, inode: Int }
-
-// `notice` is a file that holds the notice of the dataset whose path it's at, and
-// `outdated_notice` is the same with another list.
-pub type Found = folder | file(FileId) | notice | outdated_notice | link(text: Text) | special
-
-// What's on the disk. `archived` has the datasets that this change withdraws and has put away.
-pub data Survey {
-  tree: Map<Text, Found>,
-  archived: Map<Size, FileId> = Map(),
-  working_folder: Text? = none,  // where this run is, if that's below the top of the tree
-}
-
-// `is_resumed` means that an earlier run began this change, and may have done any part of it.
-pub data Change { was: Register, now: Register, is_resumed: Bool = false }
 
 // `like` is the folder whose permissions a new one takes.
 pub type Part = folder(like: Text) | file(from: Text) | notice(Notice)
@@ -84,7 +70,7 @@ pub fn of(change: Change, survey: Survey) -> Work {
   claim if succeeds {
     every path, entry in layout.of(change.now) {
       if entry is :link(target) {
-        result.links.get(path) == target or survey.has_entry(path, entry, change.now)
+        result.links.get(path) == target or has_entry(survey, path, entry, change.now)
       }
     }
   }
@@ -93,7 +79,8 @@ pub fn of(change: Change, survey: Survey) -> Work {
   // has to be its notice.
   claim if succeeds {
     every dataset in change.now.datasets {
-      result.parts.has(dataset.location) or survey.has_entry(dataset.location, :dataset, change.now)
+      result.parts.has(dataset.location)
+        or has_entry(survey, dataset.location, :dataset, change.now)
     }
   }
 
@@ -153,7 +140,7 @@ pub fn of(change: Change, survey: Survey) -> Work {
     invariant every link, target in work.links { entries.get(link) == :link(target) }
     invariant every link, done in entries {
       if not _rest.has(link) and done is :link(target) {
-        work.links.get(link) == target or survey.has_entry(link, done, change.now)
+        work.links.get(link) == target or has_entry(survey, link, done, change.now)
       }
     }
 
@@ -172,7 +159,7 @@ pub fn of(change: Change, survey: Survey) -> Work {
   }
 
   prove every dataset in change.now.datasets {
-    work.parts.has(dataset.location) or survey.has_entry(dataset.location, :dataset, change.now)
+    work.parts.has(dataset.location) or has_entry(survey, dataset.location, :dataset, change.now)
   } by {
     arrives(dataset.location, dataset.location, entries, change.now, survey, work)
   }
@@ -187,16 +174,16 @@ pub fn of(change: Change, survey: Survey) -> Work {
   work
 }
 
-spec fn Survey.has_entry(self, path: Str, entry: layout.Entry, register: Register) -> Bool {
+spec fn has_entry(survey: Survey, path: Str, entry: layout.Entry, register: Register) -> Bool {
   match entry {
-    :folder => @tree.get(path) == :folder
+    :folder => survey.tree.get(path) == :folder
     :dataset => if register.dataset_at(path)?.notice is none {
-      @tree.get(path) is some(:file(_))
+      survey.tree.get(path) is some(:file(_))
     } else {
-      @tree.get(path) is some(:notice | :outdated_notice)
+      survey.tree.get(path) is some(:notice | :outdated_notice)
     }
     :link(target) =>
-      @tree.get(path) is some(:link(text)) and text == tree_paths.link_text(path, target)
+      survey.tree.get(path) is some(:link(text)) and text == tree_paths.link_text(path, target)
   }
 }
 
@@ -257,24 +244,8 @@ spec fn Work.displaces(self, path: Str) -> Bool {
     or any rewritten, _ in @rewrites { is_within(path, rewritten) }
 }
 
-pub fn Change.withdraws(self, id: Size) -> Bool {
-  @now.datasets[id].notice is not none and @was.datasets.get(id)?.notice is none
-}
-
-// Where the dataset was when the change began.
-pub fn Change.first_location(self, id: Size) -> Str {
-  if id < @was.datasets.size { @was.datasets[id].location } else { @now.datasets[id].location }
-}
-
-// Whether a file that this change swaps out of `path` may be an edition of a dataset.
-pub fn Change.may_serve(self, path: Str) -> Bool {
-  @was.serves(path) or (@is_resumed and @now.serves(path))
-}
-
-pub fn Survey.is_folder(self, path: Str) -> Bool { path.is_empty() or @tree.get(path) == :folder }
-
-fn Survey.file_at(self, path: Str) -> Original? {
-  if @tree.get(path) is some(:file(file)) { Original { path, file } } else { none }
+fn file_at(survey: Survey, path: Str) -> Original? {
+  if survey.tree.get(path) is some(:file(file)) { Original { path, file } } else { none }
 }
 
 // A file at the new location is only trusted if an earlier run may have put it there.
@@ -282,12 +253,12 @@ fn find_original(change: Change, survey: Survey, id: Size) -> Original? {
   claim if result is some(original) { is_source(original.path, id, change) }
 
   dataset = change.now.datasets[id]
-  first = survey.file_at(change.first_location(id))
+  first = file_at(survey, change.first_location(id))
   if dataset.notice is not none {
     return if change.withdraws(id) { first } else { none }
   }
 
-  if first is none and change.is_resumed { survey.file_at(dataset.location) } else { first }
+  if first is none and change.is_resumed { file_at(survey, dataset.location) } else { first }
 }
 
 fn Planner.is_in_place(self, path: Str, entry: layout.Entry) -> Bool {

@@ -10,7 +10,7 @@ spec fn is_seen_to(
   work: Work,
 ) -> Bool {
   if entry is not :link(_)
-      and not survey.has_entry(place, entry, register)
+      and not has_entry(survey, place, entry, register)
       and survey.is_folder(parent(place)) {
     every path, _ in register.paths {
       if is_within(path, place) { work.parts.has(path) }
@@ -34,7 +34,7 @@ proof fn arrives(
     layout.has_folders_above(entries, at) and is_seen_to(at, entry, register, survey, work)
   }
 
-  claim work.parts.has(path) or survey.has_entry(place, entries[place], register)
+  claim work.parts.has(path) or has_entry(survey, place, entries[place], register)
   decreases place.size
 
   if not survey.is_folder(parent(place)) {
