@@ -3,9 +3,9 @@
 import io
 import ./change { Change }
 import ./contents { Match }
+import ./obstacles { Obstacle }
 import ./places
 import ./survey { FileId, Survey }
-import ./work { Obstacle }
 
 // A file at one of a dataset's places. `path` is as the user is shown it.
 data Suspect { path: Text, file: FileId, contents: Match }

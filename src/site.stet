@@ -3,6 +3,7 @@ import io
 import ./blame
 import ./change { Change }
 import ./leftovers
+import ./obstacles { Blocked }
 import ./output { Output }
 import ./places
 import ./register { Register }
@@ -81,7 +82,7 @@ fn Site.read_register(self, file: Str) -> Register? {
 pub fn Site.preview(self, change: Change) -> Work { @work_for(change, survey.of(@top, change)) }
 
 fn Site.work_for(self, change: Change, found: Survey) -> Work {
-  work.of(change, found) catch work.Blocked(blocked) {
+  work.of(change, found) catch Blocked(blocked) {
     fail Refused { reasons: blame.reasons(@top, change, found, blocked.obstacles) }
   }
 }
@@ -153,7 +154,7 @@ fn Site.recover(self) {
 fn Site.check_working_folder(self, change: Change) {
   found = survey.of(@top, change)
   if found.working_folder is none { return }
-  _ = work.of(change, found) catch work.Blocked(_) { return }
+  _ = work.of(change, found) catch Blocked(_) { return }
 }
 
 // A colleague's draft may be private, and so may a file that their run had only just made. Syncing

@@ -16,6 +16,8 @@ import ./change { Change }
 import ./layout
 import ./litter
 import ./notices { Notice }
+import ./obstacles { Blocked, Obstacle }
+import ./origins
 import ./register { Register, is_never_nested }
 import ./survey { FileId, Found, Survey }
 import ./tree_paths { folders_above, is_below, is_covered, is_inside, is_within, parent }
@@ -32,27 +34,8 @@ pub data Work {
   rewrites: Map<Text, Notice> = Map(),  // the notices that the second round brings up to date
 }
 
-// A dataset that's `missing_midway` can't be withdrawn yet, since that would be another change.
-pub type Obstacle = missing(path: Text) | missing_midway(path: Text) | in_the_way(path: Text)
-pub data Blocked { obstacles: List<Obstacle> }
-
-pub Obstacle is Shown {
-  fn text(self) -> Text {
-    match self {
-      :missing(path) => "the dataset at {path} is missing. Put it back, or withdraw it"
-      :missing_midway(path) =>
-        "the dataset at {path} is missing. Put it back. If it's lost, put an "
-          + "empty file there, run oldpaths repair, and then withdraw it"
-      :in_the_way(path) => "{path} is in the way, and isn't what was published there"
-    }
-  }
-}
-
 // Where a dataset's own file is in the tree.
 data Original { path: Text, file: FileId }
-
-// How much of a new folder comes from one that exists.
-data Share { datasets: Int = 0, old_paths: Int = 0 }
 
 data Planner {
   change: read Change,
@@ -290,7 +273,7 @@ fn Planner.add_arrival(self, edit work: Work, arrival: Str) {
 
   work.arrivals.push(arrival)
   paths = @change.now.paths_within(arrival)
-  origins = @origins(arrival, paths)
+  came_from = origins.of(@change, @survey, arrival, paths)
   for path in paths {
     prove every other, _ in @change.now.paths { not is_inside(path, other) } by {
       is_never_nested(@change.now, path, other)
@@ -299,7 +282,7 @@ fn Planner.add_arrival(self, edit work: Work, arrival: Str) {
     id = @change.now.paths[path].dataset
     for folder in folders_above(path) {
       if is_below(arrival, folder) or work.parts.has(folder) { continue }
-      like = if origins.get(folder) is some(origin) {
+      like = if came_from.get(folder) is some(origin) {
         origin
       } else if work.parts.get(parent(folder)) is some(:folder(above)) {
         above
@@ -336,35 +319,6 @@ fn Planner.rewrites(self, parts: Map<Text, Part>) -> Map<Text, Notice> {
   }
 
   rewrites
-}
-
-// For each folder of an arrival, the one that most of its contents came from, if there is one.
-fn Planner.origins(self, arrival: Str, paths: [Text]) -> Map<Text, Text> {
-  var shares = Map<Text, Map<Text, Share>>()
-  for path in paths {
-    id = @change.now.paths[path].dataset
-
-    // The file's own name is left out, since the plan may have renamed it too.
-    (now_in, was_in) = (parent(path) + "/", parent(@change.first_location(id)) + "/")
-    for folder in folders_above(path) {
-      if is_below(arrival, folder) { continue }
-      origin = layout.counterpart(folder, now_in, was_in) else continue
-      if origin.is_empty() or not @survey.is_folder(origin) { continue }
-      edit share = shares.get_or_insert(folder, Map()).get_or_insert(origin, Share {})
-      if @change.now.datasets[id].location == path {
-        share.datasets += 1
-      } else {
-        share.old_paths += 1
-      }
-    }
-  }
-
-  Map.of_pairs(shares.map((folder, of_origins) => (folder, largest(of_origins))))
-}
-
-fn largest(shares: Map<Text, Share>) -> Text {
-  ranked = shares.map((origin, share) => (-share.datasets, -share.old_paths, origin))
-  (ranked.min() else panic("a folder is only listed with a share")).2
 }
 
 // Whatever the work would displace, and that would be a loss.
