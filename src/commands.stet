@@ -21,12 +21,8 @@ pub fn init(path: Path) {
 
 // Registers every file in the tree that isn't a dataset yet, apart from litter.
 pub fn publish(path: Path) {
-  claim before site.Site.commit(_, change) {
-    last site.Site.register returned saved and change.now.follows_from(saved)
-  }
-
   // No new dataset has one of litter's names, unless an earlier run's change had it.
-  claim before site.Site.commit(_, change) {
+  claim before site.Site.commit(_, change, _, _) {
     change.is_resumed
       or (last site.Site.register returned saved and every id, dataset in change.now.datasets {
         id < saved.datasets.size or not litter.is_named(dataset.location)
@@ -39,6 +35,8 @@ pub fn publish(path: Path) {
   today = time.date(Clock.now())
   var now = copy was, clashes = List<Text>()
   for entry in tree.walk(enter: _ => true) {
+    invariant now.follows_from(was)
+
     if entry.stat.kind != :file or was.dataset_at(entry.name)?.location == entry.name { continue }
     if litter.has_name(entry.name) { continue }
     fingerprint = contents.fingerprint(tree.open(entry.name))
@@ -52,7 +50,7 @@ pub fn publish(path: Path) {
   added = now.datasets[was.datasets.size..].map(dataset => dataset.location)
   tree.sync_all(added + tree_paths.holding_folders(added))
 
-  done = opened.commit(Change { was, now })
+  done = opened.make(Change { was, now })
   for location in added { Output.say("publish {location}") }
   show(done)
   Output.say("published {added.size.with_noun("dataset", "datasets")}")
@@ -82,7 +80,7 @@ pub fn revise(path: Path, within: Str) {
   }
 
   tree.sync_all(revised + tree_paths.holding_folders(revised))
-  done = opened.commit(Change { was, now })
+  done = opened.make(Change { was, now })
   for location in revised { Output.say("revise {location}") }
   show(done)
   Output.say("revised {revised.size.with_noun("dataset", "datasets")}")
@@ -96,7 +94,7 @@ pub fn apply(path: Path, plan_file: Path, is_dry_run: Bool) {
   }
 
   // What's committed is what the plan gave, unless it finishes an earlier run's change.
-  claim before site.Site.commit(_, change) {
+  claim before site.Site.commit(_, change, _, _) {
     change.is_resumed
       or (last plan.apply(from, _, _) returned planned
         and identical(from, change.was)
@@ -109,7 +107,7 @@ pub fn apply(path: Path, plan_file: Path, is_dry_run: Bool) {
     last contents.fingerprint_of_bytes(hashed) returned _ and hashed == text.bytes
   }
 
-  claim before site.Site.commit(_, change) {
+  claim before site.Site.commit(_, change, _, _) {
     change.is_resumed
       or (last contents.fingerprint_of_bytes returned sha256
         and last site.Site.register returned saved
@@ -137,7 +135,7 @@ pub fn apply(path: Path, plan_file: Path, is_dry_run: Bool) {
   now.record_plan(plan_sha256)
 
   change = Change { was, now }
-  show(if is_dry_run { opened.preview(change) } else { opened.commit(change) })
+  show(if is_dry_run { opened.preview(change) } else { opened.make(change) })
   for location in notices.updated(change.was, change.now) { Output.say("update {location}") }
   ids = List.filled_by(change.now.datasets.size, id => id)
   moved = ids.count(id => change.first_location(id) != change.now.datasets[id].location)
@@ -148,7 +146,7 @@ pub fn apply(path: Path, plan_file: Path, is_dry_run: Bool) {
 pub fn repair(path: Path) {
   opened = site.open_to_edit(path)
   register = opened.register()
-  done = opened.commit(Change { was: register, now: register })
+  done = opened.make(Change { was: register, now: register })
   for restored in done.arrivals { Output.say("restore {restored}") }
   for restored, _ in done.rewrites { Output.say("restore {restored}") }
   show(done)

@@ -7,6 +7,7 @@ import unix
 import ./commands
 import ./output { Output }
 import ./site
+import ./work
 import ./working_folder
 
 // Nothing is written except by starting a site, by recovering one as it's opened, or by a commit.
@@ -22,8 +23,15 @@ claim never uses files except [
 // No change forgets a path or a plan, gives a path to another dataset or undoes a withdrawal.
 // That's judged against the register that was read from the disk, whatever a command says that it
 // began with.
-claim before site.Site.commit(_, change) {
+claim before site.Site.commit(_, change, _, _) {
   last site.Site.register returned saved and change.now.follows_from(saved)
+}
+
+// The work that's committed is what was worked out for that change.
+claim before site.Site.commit(_, change, _, to_do) {
+  last work.of(planned_for, _) returned planned
+    and identical(planned_for, change)
+    and identical(planned, to_do)
 }
 
 // Reorganizes the data tree in SITE/public, and keeps every path that was ever published working.

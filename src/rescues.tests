@@ -3,7 +3,7 @@ import file_details
 import io
 import sim
 import system
-import server/scenarios { main_host, run_command, write_file }
+import server/scenarios { main_host, read_file, remove_file, run_command, write_file }
 import ./scenes { apply_with_pause, entries_in, is_on_disk, listing, with_site }
 
 // The file is a draft in the folder that moves, a dataset's new edition, or at the destination.
@@ -45,6 +45,24 @@ test "a file that was saved at the top of the tree is rescued too" with scenario
     write_file("site/oldpaths/exchange/links/draft", "new")
     expect run_command("repair site").exit_code == 0
     expect listing("oldpaths") == ["register.json", "rescued/1/draft"]
+  })
+}
+
+test "a file is rescued even if the interrupted change can't be finished without it"
+    with scenarios {
+  with_site(["x"], () => {
+    saved = read_file("site/oldpaths/register.json") else panic("no register")
+    write_file("site/oldpaths/pending.json", saved)
+    remove_file("site/public/x")
+    write_file("site/oldpaths/exchange/links/x", "x")
+
+    result = run_command("repair site")
+    expect result.exit_code == 1
+    expect result.stderr.starts_with(
+      "oldpaths: a file was saved in the tree during a change, and is kept as oldpaths/rescued/1/x\n"
+        + "oldpaths: finishing a change that was interrupted\n"
+        + "oldpaths: the dataset at x is missing."
+    )
   })
 }
 

@@ -10,6 +10,7 @@ import ./register { Register }
 import ./staging
 import ./survey { Survey }
 import ./work { Work }
+import ./working_folder { Underfoot }
 
 // The command can't be done, for reasons that its user can mend.
 pub data Refused { reasons: List<Text> }
@@ -81,25 +82,33 @@ fn Site.read_register(self, file: Str) -> Register? {
 // What a change would do to the tree.
 pub fn Site.preview(self, change: Change) -> Work { @work_for(change, survey.of(@top, change)) }
 
+// Makes a change, and returns what it did to the tree.
+pub fn Site.make(self, change: Change) -> Work {
+  proved require change.now.follows_from(change.was)
+
+  found = survey.of(@top, change)
+  to_do = @work_for(change, found)
+  @commit(change, found, to_do)
+  to_do
+}
+
 fn Site.work_for(self, change: Change, found: Survey) -> Work {
-  work.of(change, found) catch Blocked(blocked) {
-    fail Refused { reasons: blame.reasons(@top, change, found, blocked.obstacles) }
-  }
+  work.of(change, found) catch Blocked(blocked) { fail @refusal(change, found, blocked) }
+}
+
+fn Site.refusal(self, change: Change, found: Survey, blocked: Blocked) -> Refused {
+  Refused { reasons: blame.reasons(@top, change, found, blocked.obstacles) }
 }
 
 // Every command that changes the register or the tree goes through here. Saving the pending
 // register decides the change: before that nothing has happened, and after it the next run finishes
 // whatever this one doesn't.
-pub fn Site.commit(self, change: Change) -> Work {
+pub fn Site.commit(self, change: Change, found: Survey, to_do: Work) {
   proved require change.now.follows_from(change.was)
   claim before staging.save_pending(_, encoded) { encoded == change.now.encode() }
 
-  // The work that's staged and put in place is what was worked out for this change.
-  claim before work.of(planned, _) { identical(planned, change) }
-  claim before staging.prepare(_, staged, _) {
-    last work.of returned planned and identical(planned, staged)
-  }
-
+  // The work that's staged and put in place is what it was given.
+  claim before staging.prepare(_, staged, _) { identical(staged, to_do) }
   claim before staging.put_in_place(_, placed) {
     last staging.prepare(_, staged, _) returned _ and identical(staged, placed)
   }
@@ -110,8 +119,6 @@ pub fn Site.commit(self, change: Change) -> Work {
     to != places.register or staging.put_in_place returned _
   }
 
-  found = survey.of(@top, change)
-  to_do = @work_for(change, found)
   staging.prepare(@top, to_do, found)
   {
     staging.save_pending(@top, change.now.encode())
@@ -121,13 +128,11 @@ pub fn Site.commit(self, change: Change) -> Work {
   } catch io.Error(cause) {
     fail Interrupted { cause }
   }
-
-  to_do
 }
 
 // Finishes or clears away whatever an earlier run left.
 fn Site.recover(self) {
-  var pending = @read_register(places.pending)
+  pending = @read_register(places.pending)
   if pending is none and not (@top.exists(places.staging) or @top.exists(places.exchange)) {
     return
   }
@@ -135,26 +140,49 @@ fn Site.recover(self) {
   // What that run did may not be durable yet, and this one is about to rely on it.
   @top.sync_tree() catch io.Error { reason: :denied, .. } { sync_readable_folders(@top) }
   was = @register()
+  now = take pending else return leftovers.clear(@top, was)
+  @resume(@interrupted_change(was, now))
+}
+
+fn Site.interrupted_change(self, take was: Register, take now: Register) -> Change {
+  claim if succeeds { identical(result.was, was) and result.now.follows_from(was) }
+  claim if succeeds { result.is_resumed }
 
   // An earlier version's pending register lacks the plan before its own.
-  if edit pending is some(now) { now.remember_plans_of(was) }
-  if pending is some(now) and not now.follows_from(was) {
+  now.remember_plans_of(was)
+  if not now.follows_from(was) {
     fail refused("{@top.name_of(places.pending)} doesn't follow from the register")
   }
 
-  if pending is some(now) { @check_working_folder(Change { was, now, is_resumed: true }) }
-  leftovers.clear(@top, pending else was)
-  if pending is some(now) {
-    Output.warn("oldpaths: finishing a change that was interrupted")
-    _ = @commit(Change { was, now, is_resumed: true })
-  }
+  Change { was, now, is_resumed: true }
 }
 
-// Any other obstacle can wait until the leftovers are cleared, since that may rescue a lost file.
-fn Site.check_working_folder(self, change: Change) {
+// Leftovers are outside the tree, so the work is the same before and after they're cleared away.
+fn Site.resume(self, change: Change) {
+  proved require change.now.follows_from(change.was)
+
   found = survey.of(@top, change)
-  if found.working_folder is none { return }
-  _ = work.of(change, found) catch Blocked(_) { return }
+  to_do = work.of(change, found) catch e {
+    match e {
+      // A run from the wrong folder changes nothing, so the leftovers stay too.
+      Underfoot(underfoot) => fail underfoot
+
+      // They may have a file that the user needs to mend the tree, and clearing them rescues it.
+      Blocked(blocked) => {
+        @take_over(change)
+        fail @refusal(change, found, blocked)
+      }
+    }
+  }
+
+  @take_over(change)
+  @commit(change, found, to_do)
+}
+
+// Clears away the leftovers of the run that began this change, and says that this run has it now.
+fn Site.take_over(self, change: Change) {
+  leftovers.clear(@top, change.now)
+  Output.warn("oldpaths: finishing a change that was interrupted")
 }
 
 // A colleague's draft may be private, and so may a file that their run had only just made. Syncing
