@@ -2,6 +2,7 @@ import io
 import system
 import time
 import ./audit
+import ./blame
 import ./change { Change }
 import ./contents
 import ./litter
@@ -40,8 +41,11 @@ pub fn publish(path: Path) {
     if entry.stat.kind != :file or was.dataset_at(entry.name)?.location == entry.name { continue }
     if litter.has_name(entry.name) { continue }
     fingerprint = contents.fingerprint(tree.open(entry.name))
-    if has_strayed(tree, was, entry.name, fingerprint) { continue }  // The commit refuses that.
-    now.publish(entry.name, fingerprint, today) catch clash { clashes.push("{clash}") }
+    now.publish(entry.name, fingerprint, today) catch clash {
+      if blame.reason_for_clash(tree, was, clash, fingerprint) is some(reason) {
+        clashes.push(reason)
+      }
+    }
   }
 
   if not clashes.is_empty() { fail Refused { reasons: clashes } }
@@ -54,13 +58,6 @@ pub fn publish(path: Path) {
   for location in added { Output.say("publish {location}") }
   show(done)
   Output.say("published {added.size.with_noun("dataset", "datasets")}")
-}
-
-// Whether the file at `path` is the dataset that was once there, which is gone from its location.
-fn has_strayed(tree: io.Folder, register: Register, path: Str, fingerprint: Str) -> Bool {
-  register.dataset_at(path) is some(dataset)
-    and dataset.sha256 == fingerprint
-    and contents.compare(tree, dataset.location, fingerprint) != :published
 }
 
 // Accepts the present contents of the datasets at or below `within`, which the audit then expects.
