@@ -2,8 +2,6 @@
 import codec
 import io
 import sha256 { Sha256 }
-import ./notices
-import ./register { Register }
 
 pub fn fingerprint(file: io.File) -> Text {
   var hash = Sha256.new()
@@ -21,23 +19,4 @@ pub fn compare(folder: io.Folder, path: Str, published: Str) -> Match {
   if stat?.kind != :file { return :other }
   file = folder.open(path) catch io.Error { reason: :denied, .. } { return :unreadable }
   if fingerprint(file) == published { :published } else { :other }
-}
-
-pub fn holds(tree: io.Folder, file: io.Entry, text: Str) -> Bool {
-  file.stat.size == text.size and tree.read(file.name) == text.bytes
-}
-
-// Whether the file holds the notice of the dataset whose path it's at, though its list may be
-// outdated. The register that gave it that list is often gone by the time that it's cleared away.
-pub fn is_notice(tree: io.Folder, file: io.Entry, register: Register) -> Bool {
-  dataset = register.dataset_at(file.name) else return false
-  heading = dataset.notice else return false
-  if dataset.succession is none { return holds(tree, file, heading) }
-  if file.stat.size < heading.size { return false }
-
-  // Anyone can read a notice. This may be the dataset's own file, which can be private or huge.
-  opened = tree.open(file.name) catch io.Error { reason: :denied, .. } { return false }
-  opened.read_exact(0, heading.size) == heading.bytes
-    and opened.read_all().strip_prefix(heading) is some(list)
-    and notices.is_list(list, register)
 }

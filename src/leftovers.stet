@@ -2,9 +2,9 @@
 import file_details
 import io
 import ./change { Change }
-import ./contents
 import ./folders
 import ./litter
+import ./notice_files
 import ./output { Output }
 import ./places
 import ./register { Register }
@@ -80,7 +80,7 @@ fn is_disposable(folder: io.Folder, entry: io.Entry, register: Register) -> Bool
   if not register.knows(entry.name) { return false }
   if entry.stat.kind == :link { return true }
   has_other_name = file_details.metadata_in(folder, entry.name) is some(file) and file.links > 1
-  has_other_name or contents.is_notice(folder, entry, register)
+  has_other_name or notice_files.is_notice(folder, entry, register)
 }
 
 // Unless it's known which change swapped a file out, any published path may have been its dataset's

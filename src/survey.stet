@@ -3,7 +3,7 @@ import file_details
 import io
 import system
 import ./change { Change }
-import ./contents
+import ./notice_files
 import ./notices { Notice }
 import ./places
 import ./register { Register }
@@ -46,22 +46,11 @@ fn identify(tree: io.Folder, entry: io.Entry, register: Register, wanted: [Notic
   match entry.stat.kind {
     :folder => :folder
     :link => :link(system.decode_file_name(file_details.link_target_in(tree, entry.name)))
-    :file if is_present_notice(tree, entry, register, wanted) => :notice
-    :file if contents.is_notice(tree, entry, register) => :outdated_notice
+    :file if notice_files.is_up_to_date(tree, entry, register, wanted) => :notice
+    :file if notice_files.is_notice(tree, entry, register) => :outdated_notice
     :file => :file(file_id(entry.stat))
     :pipe | :socket | :char_device | :block_device | :unknown => :special
   }
-}
-
-fn is_present_notice(
-  tree: io.Folder,
-  file: io.Entry,
-  register: Register,
-  wanted: [Notice?],
-) -> Bool {
-  register.paths.get(file.name) is some(publication)
-    and wanted[publication.dataset] is some(notice)
-    and contents.holds(tree, file, notice.text())
 }
 
 fn file_id(stat: io.Stat) -> FileId { FileId { device: stat.device, inode: stat.inode } }
