@@ -18,3 +18,14 @@ pub fn Change.first_location(self, id: Size) -> Str {
 pub fn Change.may_serve(self, path: Str) -> Bool {
   @was.serves(path) or (@is_resumed and @now.serves(path))
 }
+
+// Which run swapped a file out of the tree. An earlier run's change isn't known, so there's only
+// the latest register to go by.
+pub type SwappedBy = this_run(read Change) | earlier_run(read Register)
+
+pub fn SwappedBy.register(self) -> read Register {
+  match self {
+    :this_run(change) => change.now
+    :earlier_run(register) => register
+  }
+}

@@ -39,7 +39,7 @@ pub fn publish(path: Path) {
     invariant now.follows_from(was)
 
     if entry.stat.kind != :file or was.dataset_at(entry.name)?.location == entry.name { continue }
-    if litter.has_name(entry.name) { continue }
+    if litter.is_passed_over(entry.name) { continue }
     fingerprint = contents.fingerprint(tree.open(entry.name))
     now.publish(entry.name, fingerprint, today) catch clash {
       if blame.reason_for_clash(tree, was, clash, fingerprint) is some(reason) {

@@ -124,7 +124,7 @@ pub fn Site.commit(self, change: Change, found: Survey, to_do: Work) {
     staging.save_pending(@top, change.now.encode())
     staging.put_in_place(@top, to_do)
     @top.rename(places.pending, places.register)
-    leftovers.clear(@top, change.now, made: change)
+    leftovers.clear(@top, :this_run(change))
   } catch io.Error(cause) {
     fail Interrupted { cause }
   }
@@ -140,7 +140,7 @@ fn Site.recover(self) {
   // What that run did may not be durable yet, and this one is about to rely on it.
   @top.sync_tree() catch io.Error { reason: :denied, .. } { sync_readable_folders(@top) }
   was = @register()
-  now = take pending else return leftovers.clear(@top, was)
+  now = take pending else return leftovers.clear(@top, :earlier_run(was))
   @resume(@interrupted_change(was, now))
 }
 
@@ -181,7 +181,7 @@ fn Site.resume(self, change: Change) {
 
 // Clears away the leftovers of the run that began this change, and says that this run has it now.
 fn Site.take_over(self, change: Change) {
-  leftovers.clear(@top, change.now)
+  leftovers.clear(@top, :earlier_run(change.now))
   Output.warn("oldpaths: finishing a change that was interrupted")
 }
 

@@ -346,7 +346,7 @@ fn Planner.is_spare(self, path: Str, found: Found) -> Bool {
     :special => false
     :link(_) => @change.was.knows(path)
     :file(file) => {
-      if litter.has_name(path) and not @change.was.serves(path) { return true }
+      if litter.gives_way(path, @change) { return true }
       id = @change.now.paths.get(path)?.dataset else return false
       (@survey.archived.get(id) else @originals[id]?.file) == file
     }
