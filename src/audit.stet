@@ -102,10 +102,7 @@ fn has_straight_link(tree: io.Folder, path: Str, location: Str) -> Bool {
 // What's being served with no promise that its path will last, apart from litter.
 pub fn unregistered(tree: io.Folder, register: Register) -> List<Text> {
   tree
-    .walk(
-      enter: _ => true,
-      on_failure: (folder, e) => Output.warn("oldpaths: skipped {folder}: {e}"),
-    )
+    .walk(enter: _ => true, on_failure: (folder, e) => Output.warn("skipped {folder}: {e}"))
     .filter(entry => entry.stat.kind != :folder and not register.knows(entry.name))
     .filter(entry => not (entry.stat.kind == :file and litter.has_name(entry.name)))
     .map(entry => entry.name)

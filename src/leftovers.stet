@@ -36,7 +36,7 @@ fn set_aside(top: io.Folder, place: Str) {
   if is_underfoot(top, place) { fail Underfoot { folder: place } }
   kept = unused(top, place + places.set_aside)
   top.rename_new(place, kept)
-  Output.warn("oldpaths: you may not clear away all that a run left, so it's set aside as {kept}")
+  Output.warn("you may not clear away all that a run left, so it's set aside as {kept}")
 }
 
 fn retry_set_aside(top: io.Folder, place: Str, remove: fn(Str) fails io.Error) {
@@ -108,5 +108,5 @@ fn rescue(top: io.Folder, from: io.Folder, path: Str, refuge: Str) {
   kept = "{refuge}/{path}"
   folders.make_lasting(top, tree_paths.parent(kept))
   from.rename_new(path, kept, into: top)
-  Output.warn("oldpaths: a file was saved in the tree during a change, and is kept as {kept}")
+  Output.warn("a file was saved in the tree during a change, and is kept as {kept}")
 }

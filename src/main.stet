@@ -77,7 +77,7 @@ fn run(command: Command) {
 }
 
 fn report(exit_code: u8, messages: [Text]) -> u8 {
-  for message in messages { Output.warn("oldpaths: {system.unquoted_line(message)}") }
+  for message in messages { Output.warn(system.unquoted_line(message)) }
   exit_code
 }
 
@@ -100,7 +100,7 @@ fn main() -> u8 {
   var held = output.Held.new()
   exit_code = with Output = edit held { exit_code_of(command) }
   held.print() catch e {
-    return io.report(3, "oldpaths: {system.unquoted_line(e.unquoted())}")
+    return io.report(3, output.with_program_name(system.unquoted_line(e.unquoted())))
   }
 
   exit_code

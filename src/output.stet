@@ -5,7 +5,7 @@ import system
 
 pub port Output {
   say(line: Str)
-  warn(line: LogLine)  // on standard error
+  warn(line: LogLine)  // on standard error, after the program's name
   add_row(row: Str)  // for other programs to read, so names are written as the bytes that they are
 }
 
@@ -25,9 +25,11 @@ pub fn Held.print(self) {
   for message in @messages {
     match message {
       :said(line) => Console.line(line)
-      :warning(line) => Log.line(line)
+      :warning(line) => Log.line(with_program_name(line))
     }
   }
 
   if not @rows.is_empty() { io.with_stdout(add => add(@rows)) }
 }
+
+pub fn with_program_name(line: LogLine) -> LogLine { "oldpaths: {line}" }

@@ -182,7 +182,7 @@ fn Site.resume(self, change: Change) {
 // Clears away the leftovers of the run that began this change, and says that this run has it now.
 fn Site.take_over(self, change: Change) {
   leftovers.clear(@top, :earlier_run(change.now))
-  Output.warn("oldpaths: finishing a change that was interrupted")
+  Output.warn("finishing a change that was interrupted")
 }
 
 // A colleague's draft may be private, and so may a file that their run had only just made. Syncing
