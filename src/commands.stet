@@ -5,13 +5,14 @@ import ./audit
 import ./blame
 import ./change { Change }
 import ./contents
+import ./failures { Refused, refused }
 import ./litter
 import ./notices
 import ./output { Output }
 import ./places
 import ./plan
 import ./register { Register }
-import ./site { Refused, refused }
+import ./site
 import ./tree_paths
 import ./work { Work }
 

@@ -3,6 +3,7 @@ import file_details
 import io
 import unix { FileControl, Metadata, Process }
 import ./acls
+import ./failures { with_note }
 import ./places
 import ./tree_paths { parent }
 
@@ -77,7 +78,7 @@ pub fn check_sticky(top: io.Folder, paths: [Text]) {
 
     if not can_act_as_owner(top, folder, details) {
       advice = "its folder is sticky, so you must own one or the other"
-      fail io.Error { path: "{top.name_of(foreign)} ({advice})", reason: :denied }
+      fail with_note(io.Error { path: top.name_of(foreign), reason: :denied }, advice)
     }
   }
 }

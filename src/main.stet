@@ -5,6 +5,7 @@ import io
 import system
 import unix
 import ./commands
+import ./failures { Interrupted, Refused }
 import ./output { Output }
 import ./site
 import ./work
@@ -84,9 +85,9 @@ fn report(exit_code: u8, messages: [Text]) -> u8 {
 fn exit_code_of(command: Command) -> u8 {
   run(command) catch e {
     return match e {
-      site.Refused(refused) => report(1, refused.reasons)
+      Refused(refused) => report(1, refused.reasons)
       working_folder.Underfoot(underfoot) => report(1, ["{underfoot}"])
-      site.Interrupted(stop) =>
+      Interrupted(stop) =>
         report(3, [stop.cause.unquoted(), "old paths still work. To finish, run the command again"])
       io.Error(error) => report(3, [error.unquoted()])
     }

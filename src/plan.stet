@@ -19,9 +19,9 @@ pub type Action =
 
 pub type Places = List<Text> where it.size > 0
 pub data Step { line_number: Int, path: Text, action: Action }
-pub data Refused { line_number: Int, reason: Text }
+pub data BadLine { line_number: Int, reason: Text }
 
-pub Refused is Shown {
+pub BadLine is Shown {
   fn text(self) -> Text { "line {@line_number} of the plan: {@reason}" }
 }
 
@@ -30,7 +30,7 @@ pub fn parse(text: Str) -> List<Step> {
   for index, line in text.trim_prefix("\u{feff}").lines() {
     line_number = index + 1
     words = shlex.split(line, skip_comments: true)
-      else fail Refused { line_number, reason: "a quote is left open" }
+      else fail BadLine { line_number, reason: "a quote is left open" }
     if not words.is_empty() { steps.push(parse_step(line_number, words)) }
   }
 
@@ -62,7 +62,7 @@ fn parse_step(line_number: Int, words: [Text]) -> Step {
       path: parse_path(line_number, path),
       action: :refer(words[3..].map(word => parse_path(line_number, word))),
     }
-    else => fail Refused {
+    else => fail BadLine {
       line_number,
       reason: `expected move FROM TO, withdraw PATH "REASON", `
         + `replace PATH "REASON" with NEW..., or refer PATH to NEW...`,
@@ -72,7 +72,7 @@ fn parse_step(line_number: Int, words: [Text]) -> Step {
 
 fn parse_path(line_number: Int, word: Str) -> Text {
   if not tree_paths.is_valid(word) {
-    fail Refused { line_number, reason: "can't use \"{word}\": {tree_paths.path_rule}" }
+    fail BadLine { line_number, reason: "can't use \"{word}\": {tree_paths.path_rule}" }
   }
 
   word
@@ -80,7 +80,7 @@ fn parse_path(line_number: Int, word: Str) -> Text {
 
 // A plan is decoded as a file name is, but its reasons go into notices, which are UTF-8.
 fn parse_reason(line_number: Int, word: Str) -> Text {
-  system.raw_name_bytes(word).into_text() else fail Refused {
+  system.raw_name_bytes(word).into_text() else fail BadLine {
     line_number,
     reason: "the reason isn't UTF-8. Save the plan in that encoding",
   }
@@ -272,7 +272,7 @@ fn take_step(edit draft: Register, step: Step, today: Date) {
 
   claim draft.successions.starts_with(old draft.successions)
 
-  ids = draft.datasets_within(step.path) catch absent { fail step.refused("{absent}") }
+  ids = draft.datasets_within(step.path) catch absent { fail step.bad_line("{absent}") }
   match step.action {
     :move(to) => {
       new_paths = ids.map(id => to + draft.datasets[id].location[step.path.size..])
@@ -286,7 +286,7 @@ fn take_step(edit draft: Register, step: Step, today: Date) {
           }
         }
 
-        draft.relocate(id, new_paths[done], today) catch clash { fail step.refused("{clash}") }
+        draft.relocate(id, new_paths[done], today) catch clash { fail step.bad_line("{clash}") }
       }
     }
     :withdraw(reason) => withdraw(edit draft, step, ids, reason, today)
@@ -297,7 +297,7 @@ fn take_step(edit draft: Register, step: Step, today: Date) {
     }
     :refer(places) => {
       if ids.first_where(id => draft.datasets[id].notice is none) is some(served) {
-        fail step.refused("{draft.datasets[served].location} isn't withdrawn")
+        fail step.bad_line("{draft.datasets[served].location} isn't withdrawn")
       }
 
       draft.refer(ids, successors_at(draft, step, places))
@@ -317,7 +317,7 @@ fn withdraw(edit draft: Register, step: Step, ids: [Size], reason: Str, today: D
   }
 
   if ids.all(id => draft.datasets[id].notice is not none) {
-    fail step.refused("{step.path} is already withdrawn")
+    fail step.bad_line("{step.path} is already withdrawn")
   }
 
   for done, id in ids {
@@ -346,10 +346,10 @@ fn successors_at(draft: Register, step: Step, places: Places) -> List<Size> {
       successors.has(id) == is_served_at(dataset, places[..done])
     }
 
-    ids = draft.datasets_within(place) catch absent { fail step.refused("{absent}") }
+    ids = draft.datasets_within(place) catch absent { fail step.bad_line("{absent}") }
     served = ids.filter(id => draft.datasets[id].notice is none)
     if served.is_empty() {
-      fail step.refused("{place} is withdrawn, so it can't be a successor")
+      fail step.bad_line("{place} is withdrawn, so it can't be a successor")
     }
 
     successors.extend(served)
@@ -358,4 +358,4 @@ fn successors_at(draft: Register, step: Step, places: Places) -> List<Size> {
   successors.keys()
 }
 
-fn Step.refused(self, reason: Str) -> Refused { Refused { line_number: @line_number, reason } }
+fn Step.bad_line(self, reason: Str) -> BadLine { BadLine { line_number: @line_number, reason } }

@@ -6,7 +6,7 @@ fn locations_after(plan_text: Str) -> List<Text> {
 }
 
 fn refusal(plan_text: Str) -> Text {
-  _ = locations_after(plan_text) catch Refused(e) { return "{e.line_number}: {e.reason}" }
+  _ = locations_after(plan_text) catch BadLine(e) { return "{e.line_number}: {e.reason}" }
   "accepted"
 }
 
@@ -81,7 +81,7 @@ test "a notice says just what the plan said, or the plan is refused" (name: Word
   (name_bytes, reason_bytes) = (bytes_of(name), bytes_of(reason))
   path = system.decode_file_name(name_bytes)
   plan_text = system.decode_file_name(concat(["withdraw ", name_bytes, " ", reason_bytes]))
-  now = after(published([path]), plan_text) catch Refused(_) {
+  now = after(published([path]), plan_text) catch BadLine(_) {
     expect reason_bytes.utf8() is none
     return
   }

@@ -2,6 +2,7 @@
 import io
 import ./blame
 import ./change { Change }
+import ./failures { Interrupted, Refused, refused }
 import ./leftovers
 import ./obstacles { Blocked }
 import ./output { Output }
@@ -11,14 +12,6 @@ import ./staging
 import ./survey { Survey }
 import ./work { Work }
 import ./working_folder { Underfoot }
-
-// The command can't be done, for reasons that its user can mend.
-pub data Refused { reasons: List<Text> }
-
-pub fn refused(reason: Str) -> Refused { Refused { reasons: [reason] } }
-
-// The disk failed once a change had begun. Every published path still works.
-pub data Interrupted { cause: io.Error }
 
 // Other runs can't change a site while it's open.
 pub type Site { pub readonly top: io.Folder, lock: io.Lock }

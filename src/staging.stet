@@ -3,6 +3,7 @@
 import file_details
 import io
 import ./acls
+import ./failures { with_note }
 import ./folders
 import ./places
 import ./survey { Survey }
@@ -77,7 +78,10 @@ pub fn prepare(top: io.Folder, work: Work, survey: Survey) {
 fn check_can_swap(top: io.Folder) {
   (left, right) = ("{places.staging}/{Round.archive.name}", "{places.staging}/{Round.links.name}")
   if not top.swap(left, right, durable: false) {
-    fail io.Error { path: "{top.name} (swapping two names in one step)", reason: :unsupported }
+    fail with_note(
+      io.Error { path: top.name, reason: :unsupported },
+      "swapping two names in one step",
+    )
   }
 }
 
@@ -102,7 +106,7 @@ fn stage_file(top: io.Folder, from: Str, staged: Str) {
   dataset = join(places.public, from)
   file_details.make_hard_link_in(top, dataset, staged) catch io.Error { reason: :denied, .. } {
     advice = "you must own this dataset, or be able to read and write it"
-    fail io.Error { path: "{from} ({advice})", reason: :denied }
+    fail with_note(io.Error { path: from, reason: :denied }, advice)
   }
 }
 
