@@ -96,7 +96,7 @@ fn Site.refusal(self, change: Change, found: Survey, blocked: Blocked) -> Refuse
 // Every command that changes the register or the tree goes through here. Saving the pending
 // register decides the change: before that nothing has happened, and after it the next run finishes
 // whatever this one doesn't.
-pub fn Site.commit(self, change: Change, found: Survey, to_do: Work) {
+pub fn Site.commit(self, change: Change, take found: Survey, to_do: Work) {
   proved require change.now.follows_from(change.was)
   claim before staging.save_pending(_, encoded) { encoded == change.now.encode() }
 
@@ -113,6 +113,7 @@ pub fn Site.commit(self, change: Change, found: Survey, to_do: Work) {
   }
 
   staging.prepare(@top, to_do, found)
+  drop(found)  // It's large, and so is the encoded register.
   {
     staging.save_pending(@top, change.now.encode())
     staging.put_in_place(@top, to_do)
