@@ -34,26 +34,26 @@
   special files are left alone, and the audit lists them as unregistered without failing.
 - An empty folder isn't published, and goes away if a link replaces the folder around it. So does
   one that holds only litter.
-- Litter gives way to a dataset, a link or a notice. If it has replaced a link or a notice, the
-  audit reports the paths that this breaks, and the next change mends them. But a file with such a
-  name is rescued like any other if it's swapped out of the place that a dataset is leaving, or out
-  of any published path after a crash or in leftovers that were set aside.
+- If litter has replaced a link or a notice, the audit reports the paths that this breaks, and the
+  next change mends them. But a file with such a name is rescued like any other if it's swapped out
+  of the place that a dataset is leaving, since it may be an edition. After a crash, or in leftovers
+  that were set aside, that can be so at any published path.
 - A path has at most 1,024 bytes, so that any later link fits Linux's limit, and no ASCII control
   character. In a plan it has no slash at either end.
 - Moving a folder to one that exists merges them. A dataset may move back to a path of its own.
 - A plan names things by where they are at that line. A place that a dataset only passes through
   isn't published, but no other dataset may use it in the same plan.
-- A plan whose exact bytes were ever applied is refused, also in a dry run. The latest one, with
-  nothing published since, instead does nothing and succeeds. A refused plan or a dry run doesn't
-  count as applied, and an interrupted one counts once any command finishes it.
+- A plan is known by its exact bytes. A repeat is refused, also in a dry run, but the latest plan,
+  with nothing published since, does nothing and succeeds. A refused plan or a dry run doesn't count
+  as applied, and an interrupted one counts once any command finishes it. A plan may have no steps.
 - A register from an earlier version records only its latest plan, if any. The others count as new.
 - A folder keeps individual links if its contents moved into a folder above it, since one link would
   make an endless tree for anyone who mirrors it. So does one that something left earlier, since one
   link would send the earlier path through a second link, or nowhere.
-- Two folder links may form a loop, since each folder moved whole, as after
-  `move health/stats stats` and `move stats/health health`.
-- A notice stands at the dataset's own path, gives the reason and the date in UTC, and moves with
-  its folder. The file is kept in oldpaths/withdrawn/. Data that comes back needs a new path.
+- A notice stands at the dataset's own path, and moves with its folder. It gives the date in UTC,
+  and the path that the dataset had at that line of the plan. The file itself is kept in
+  oldpaths/withdrawn/, so any other hard link still shares it. Data that comes back needs a new
+  path.
 - A notice is UTF-8. A reason in another encoding is refused, and such a path is shown as in a URL.
 - `replace` is refused where `withdraw` would be. In a folder, a dataset that was already withdrawn
   keeps the successors that it had. `refer` is refused unless every dataset that it names is
@@ -73,10 +73,10 @@
   isn't litter.
 - If a dataset's places have two different files, a refusal goes by their contents. Those places are
   its published paths, and the one in oldpaths/withdrawn/ that the change would put it away at.
-  - If the file that's where the dataset was has the published contents, the other is in the way.
-  - In an interrupted change, if only the one where it's going has them, the first is in the way.
-  - With no change pending, a second file that doesn't have them is in the way.
-  - Otherwise both are named, and neither is blamed.
+  1. If the file that's where the dataset was has the published contents, the other is in the way.
+  2. In an interrupted change, if only the one where it's going has them, the first is in the way.
+  3. With no change pending, a second file that doesn't have them is in the way.
+  4. Otherwise both are named, and neither is blamed.
 - A file at a withdrawn dataset's path that has its contents is in the way, but is said to be
   perhaps its only copy. A file at any other path isn't compared with the dataset.
 - A file or a link that's saved during a change, at a place that's being swapped out, is kept in
@@ -85,22 +85,19 @@
 - A moved file keeps its owner, mode and times. A new folder takes the permissions and ACLs of
   the one that most of its datasets came from, not counting the top of the tree, or else of the
   nearest one above it. In a tie, the first by name wins.
-- Anyone can read a notice: it's written with mode 644 and no ACL, whatever ACLs its folder or
-  oldpaths/ has. One that's already there is left as it is, until it's moved or rewritten.
-- A folder that the program makes below oldpaths/ for its own use takes the group, permissions and
-  ACLs of the one that it's made in, whatever the umask. Existing withdrawn and rescued folders stay
-  as they are. A user who isn't in that group may not be able to do this, and then gets their umask.
-- Any change, even a mend or one that's being finished, is refused if it's run from inside a folder
-  that a link or a file would replace, or from inside leftovers that have to be set aside. A folder
-  that's been removed counts as inside the one that held it. Other obstacles are reported first.
-- Commands wait for each other. One that writes first finishes any interrupted change, and until
-  then `audit`, `list`, `where` and a dry run refuse.
-- A command prints nothing until it has unlocked the site, except that it's waiting for the lock. So
-  one that's killed prints nothing, not even a warning about a file that it has rescued.
+- A notice is written with mode 644 and no ACL, whatever ACLs its folder has.
+- A user who isn't in a folder's group may not be able to pass its permissions on to one that the
+  program makes in it below oldpaths/. That one then gets their umask.
+- A change is refused from inside leftovers that have to be set aside, as it is from a folder that
+  it replaces, even if it's a mend or is being finished. A folder that's been removed counts as
+  inside the one that held it. Other obstacles are reported first.
+- A command that writes first finishes any interrupted change, and until then `audit`, `list`,
+  `where` and a dry run refuse.
+- Only the message about waiting for the lock is printed at once. So a command that's killed prints
+  nothing else, not even a warning about a file that it has rescued.
 - Finishing a change takes the rights to make it. Someone without them is told which folder or
   dataset stops them, and the site takes no other change until it's finished.
-- A sticky folder only stops a change that replaces something directly in it, which for oldpaths/ is
-  the register. One that moves whole may leave leftovers that its mover can't clear away.
+- A sticky folder that moves whole may leave leftovers that its mover can't clear away.
 - Leftovers that a user may not clear away are renamed to oldpaths/staging.set-aside-N or
   exchange.set-aside-N, with a warning. The next change by someone who may clears them.
 - An interrupted change can't be finished while one of its datasets is missing, and nothing can be
@@ -109,5 +106,4 @@
   copies that are said to be in the way are removed.
 - A pending.json that would forget a path, or undo or reword a withdrawal, is never carried out, and
   nor is one from before the latest `replace` or `refer`. Every command refuses until it's removed.
-- An older register.json is believed, and so is an old pending.json that only undoes a revision or a
-  move back.
+  An old one that only undoes a revision or a move back is believed.
