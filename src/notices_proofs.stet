@@ -34,6 +34,7 @@ proof fn joins_up(register: Register, succession: Size, reached: [Set<Size>], en
     ends.has(first)
   }
 
+  // So the succession leads to each of these ends, and to no other.
   prove every end in ends { leads_to(register, succession, end) }
   prove every end: Size {
     if leads_to(register, succession, end) { ends.has(end) }

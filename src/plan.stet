@@ -116,6 +116,8 @@ pub fn apply(was: Register, steps: [Step], today: Date) -> Register {
   var draft = copy was
   for done, step in steps {
     invariant is_outcome(was.datasets, steps[..done], draft.datasets)
+
+    // The steps so far have left alone each dataset that they don't name, and earlier successions.
     invariant every id, dataset in was.datasets {
       if every earlier in steps[..done] { not is_covered(dataset.location, earlier.path) } {
         draft.datasets[id] == dataset
@@ -142,7 +144,6 @@ pub fn apply(was: Register, steps: [Step], today: Date) -> Register {
         or (publication.dataset < id and now.datasets[publication.dataset].location == path)
     }
 
-    prove now.datasets[id].is_like(was.datasets[id])
     now.relocate(id, dataset.location, today) catch _ { panic("the draft accepted this path") }
     if dataset.notice is some(notice) { now.withdraw(id, notice) }
   }

@@ -120,6 +120,7 @@ pub fn of(change: Change, survey: Survey) -> Work {
 
   entries = layout.of(change.now)
   for path, entry in entries {
+    // The work has only the layout's links, and each one so far that the tree lacks.
     invariant every link, target in work.links { entries.get(link) == :link(target) }
     invariant every link, done in entries {
       if not _rest.has(link) and done is :link(target) {
